@@ -1,0 +1,79 @@
+// What a description lists, and how each electrode's contacts are divided among its cables.
+import ./layout { Count, Layout }
+
+pub data Equipment { banks: List<Bank> = [], electrodes: List<Electrode> = [] }
+
+pub data Bank { name: Text, sockets: Count }
+
+pub type Kind = strip | grid
+
+// The pins on each of an electrode's cables. A single size repeats until every contact has a cable.
+pub type CableSizes = List<Count> where it.size > 0
+
+pub data Electrode { name: Text, kind: Kind, layout: Layout, cable_sizes: CableSizes }
+
+// `electrode` is an index into the equipment's list, and `number` starts at 1.
+pub data Contact { electrode: Size, number: Int }
+
+// A cable carries the contacts from `first` to `last` on its first pins. Any other pins are spare,
+// but still take up sockets. An electrode's cables are numbered from 1.
+pub data Cable { electrode: Size, number: Int, pins: Count, first: Int, last: Int }
+  where 1 <= first <= last, last - first < pins
+
+pub spec fn Cable.carries(self, contact: Contact) -> Bool {
+  @electrode == contact.electrode and @first <= contact.number <= @last
+}
+
+pub spec fn Equipment.has(self, contact: Contact) -> Bool {
+  contact.electrode < @electrodes.size
+    and 1 <= contact.number <= @electrodes[contact.electrode].layout.contacts()
+}
+
+pub fn Equipment.label(self, contact: Contact) -> Text {
+  "{@electrodes[contact.electrode].name}{contact.number}"
+}
+
+pub fn Equipment.cable_label(self, cable: Cable) -> Text {
+  "{@electrodes[cable.electrode].name}/{cable.number}"
+}
+
+fn Electrode.cable_size(self, number: Int) -> Count {
+  require number >= 1
+
+  @cable_sizes[(number - 1) % @cable_sizes.size]
+}
+
+// Every electrode's cables, in the order of the description.
+pub fn Equipment.cables(self) -> List<Cable> {
+  // Each contact is on exactly one cable, and a cable carries nothing else.
+  claim every contact: Contact {
+    result.count(cable => cable.carries(contact)) == if @has(contact) { 1 } else { 0 }
+  }
+
+  var cables = List<Cable>()
+  for index, electrode in @electrodes {
+    invariant every contact: Contact {
+      cables.count(cable => cable.carries(contact))
+        == if @has(contact) and contact.electrode < index { 1 } else { 0 }
+    }
+
+    var first = 1, number = 1
+    while first <= electrode.layout.contacts() {
+      invariant 1 <= number <= first <= electrode.layout.contacts() + 1
+      invariant every contact: Contact {
+        is_done =
+          contact.electrode < index or (contact.electrode == index and contact.number < first)
+        cables.count(cable => cable.carries(contact))
+          == if @has(contact) and is_done { 1 } else { 0 }
+      }
+
+      pins = electrode.cable_size(number)
+      last = min(first + pins - 1, electrode.layout.contacts())
+      cables.push(Cable { electrode: index, number, pins, first, last })
+      first = last + 1
+      number += 1
+    }
+  }
+
+  cables
+}
