@@ -1,0 +1,92 @@
+// The message for a mistake in the lines that follow a valid bank and strip.
+fn complaint(lines: Str) -> Text {
+  _ = parse("bank A sockets=8\nstrip S contacts=6\n{lines}") catch e { return e.message }
+  "none"
+}
+
+test "reads banks, strips and grids" {
+  listed = parse("""
+    # A comment
+    bank A1 sockets=32
+
+    strip S' contacts=6 first=right  # Another
+    grid G columns=8 rows=4 first=bottom-left along=columns snake=yes cables=20,12
+    """)
+
+  expect listed.banks == [Bank { name: "A1", sockets: 32 }]
+  expect listed.electrodes == [
+    Electrode {
+      name: "S'",
+      kind: :strip,
+      layout: Layout { rows: 1, columns: 6, first: :top_right },
+      cable_sizes: [6],
+    },
+    Electrode {
+      name: "G",
+      kind: :grid,
+      layout: Layout { rows: 4, columns: 8, first: :bottom_left, along: :columns, snakes: true },
+      cable_sizes: [20, 12],
+    },
+  ]
+}
+
+test "reads a file from Windows, with tabs" {
+  expect parse("\u{feff}bank\tA sockets=8\r\nstrip S contacts=6\r\n")
+    == parse("bank A sockets=8\nstrip S contacts=6")
+}
+
+test "a mistake has its line number" {
+  expect parse("# Ward 3\n\nbank A\n") fails Mistake {
+    line: some(3),
+    message: "sockets= is missing",
+  }
+}
+
+test "a description needs a bank and an electrode" {
+  expect parse("") fails Mistake { line: none, message: "it lists no bank" }
+  expect parse("bank A sockets=8") fails Mistake {
+    line: none,
+    message: "it lists no strip or grid",
+  }
+}
+
+test "refuses names that could be confused" {
+  expect complaint("bank a sockets=8") == "there's already a bank called a"
+  expect complaint("strip s contacts=4") == "there's already an electrode called s"
+  expect complaint("strip S1 contacts=4")
+    == "S1 can't end in a digit, which would run into its contacts' numbers"
+  expect complaint("strip A-B contacts=4")
+    == "'A-B' must start with a letter, and have only A to Z, digits, _ and '"
+  expect complaint("strip {each("_A", "Aé", "1A")} contacts=4").contains("must start with a letter")
+  expect complaint("strip contacts=4") == "a name is missing before 'contacts=4'"
+  expect complaint("strip") == "a name is missing"
+}
+
+test "refuses settings that are unknown, repeated or missing" {
+  expect complaint("depth D contacts=4").ends_with("not 'depth'")
+  expect complaint("strip T contact=4")
+    == "expected contacts, first or cables before =, not 'contact'"
+  expect complaint("bank B size=4") == "expected sockets before =, not 'size'"
+  expect complaint("strip T contacts 4")
+    == "expected key=value, with no spaces, but found 'contacts'"
+  expect complaint("strip T contacts=4 contacts=4") == "contacts= is given twice"
+  expect complaint("strip T contacts=4 first=top") == "first must be left or right, not 'top'"
+  expect complaint("grid G rows=2 columns=2 first=top-left")
+    == "along= is missing, and must be rows or columns"
+}
+
+test "refuses numbers that are out of range" {
+  text = each("0", "-1", "", "4.0", "2147483648", "99999999999999999999999")
+  expect complaint("bank B sockets={text}")
+    == "sockets must be a whole number from 1 to 2,147,483,647, not '{text}'"
+  expect complaint("grid G rows=2147483647 columns=2147483647 first=top-left along=rows")
+    == "G has too many contacts to count"
+}
+
+test "listed cables have to match the contacts" {
+  expect complaint("strip T contacts=9 cables=4,4")
+    == "the cables have 8 pins, which is too few for 9 contacts"
+  expect complaint("strip T contacts=8 cables=4,4,4") == "the 8 contacts run out before cable 3"
+  expect complaint("strip T contacts=8 cables=4,4,").starts_with("a cable's size must be")
+  expect complaint("strip T contacts=7 cables=4,4") == "none"
+}
