@@ -20,6 +20,14 @@ pub data Contact { electrode: Size, number: Int }
 pub data Cable { electrode: Size, number: Int, pins: Count, first: Int, last: Int }
   where 1 <= first <= last, last - first < pins
 
+// Pins are numbered from 1.
+pub fn Cable.contact_on(self, pin: Int) -> Contact? {
+  claim never panics
+
+  if not (1 <= pin <= @last - @first + 1) { return none }
+  Contact { electrode: @electrode, number: @first + (pin - 1) }
+}
+
 pub spec fn Cable.carries(self, contact: Contact) -> Bool {
   @electrode == contact.electrode and @first <= contact.number <= @last
 }
@@ -42,6 +50,13 @@ fn Electrode.cable_size(self, number: Int) -> Count {
 
   @cable_sizes[(number - 1) % @cable_sizes.size]
 }
+
+fn Electrode.cable_count(self) -> Int {
+  if @cable_sizes is [pins] { @layout.contacts().ceil_div(pins) } else { @cable_sizes.size }
+}
+
+// How many sockets the electrode's cables take up.
+pub fn Electrode.pins(self) -> Int { @cable_sizes.sum() * (@cable_count() / @cable_sizes.size) }
 
 // Every electrode's cables, in the order of the description.
 pub fn Equipment.cables(self) -> List<Cable> {

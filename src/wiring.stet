@@ -1,0 +1,193 @@
+// Plugs the cables into the banks, which gives each contact its channel.
+part proofs/wiring
+
+import ./equipment { Bank, Cable, Contact, Equipment }
+import ./fitting
+import ./layout { Count }
+
+// One pin of a cable. `cable` is an index into the wiring's list, and a spare pin has no contact.
+pub data Lead { cable: Size, pin: Int, contact: Contact? }
+
+// One socket of the amplifier, and what's in it. `bank` is an index, and `socket` starts at 1.
+pub data Channel { bank: Size, socket: Int, lead: Lead? }
+
+pub fn Channel.contact(self) -> Contact? { (try @lead).contact }
+
+// `channels` has every socket, bank after bank. A user sees a channel's index plus one.
+pub type Wiring {
+  pub readonly equipment: Equipment,
+  pub readonly cables: List<Cable>,
+  pub readonly channels: List<Channel>,
+}
+  // Each contact has exactly one channel, and no channel has a contact that doesn't exist.
+  claim every contact: Contact {
+    @channels.count(channel => channel.contact() == contact)
+      == if @equipment.has(contact) { 1 } else { 0 }
+  }
+  claim @cables == @equipment.cables()
+  // A cable is never split: its pins are in one bank, in order, with no gaps between them.
+  claim keeps_cables_whole(@channels)
+  claim every channel in @channels { channel.is_true_to(@cables) }
+  // Each channel is a socket that exists, and no socket is used twice.
+  claim every channel in @channels { channel.is_in(@equipment.banks) }
+  claim is_in_socket_order(@channels)
+
+spec fn keeps_cables_whole(channels: [Channel]) -> Bool {
+  every a in channels, b in channels {
+    if a.lead is some(x) and b.lead is some(y) and x.cable == y.cable {
+      a.bank == b.bank and a.socket - b.socket == x.pin - y.pin
+    }
+  }
+}
+
+// A channel's contact is the one that its cable carries on that pin.
+spec fn Channel.is_true_to(self, cables: [Cable]) -> Bool {
+  if @lead is some(lead) {
+    lead.cable < cables.size
+      and 1 <= lead.pin <= cables[lead.cable].pins
+      and lead.contact == cables[lead.cable].contact_on(lead.pin)
+  } else {
+    true
+  }
+}
+
+spec fn Channel.is_in(self, banks: [Bank]) -> Bool {
+  @bank < banks.size and 1 <= @socket <= banks[@bank].sockets
+}
+
+spec fn is_in_socket_order(channels: [Channel]) -> Bool {
+  every i in 0..channels.size, j in 0..i {
+    channels[j].bank < channels[i].bank
+      or (channels[j].bank == channels[i].bank and channels[j].socket < channels[i].socket)
+  }
+}
+
+pub type Misfit =
+  | too_few_sockets(pins: Int, sockets: Int)
+  | cable_too_large(label: Text, pins: Int, largest_bank: Int)
+  | would_split(pins: Int, sockets: Int)
+
+pub fn connect(take listed: Equipment) -> Wiring {
+  claim if succeeds { identical(result.equipment, old listed) }
+
+  // This comes before the cables are listed, since a mistyped size could mean a billion of them.
+  pins = listed.electrodes.sum(electrode => electrode.pins())
+  sockets = listed.banks.sum(bank => bank.sockets)
+  if pins > sockets { fail Misfit.too_few_sockets(pins, sockets) }
+
+  cables = listed.cables()
+  bank_sizes: List<Count> = listed.banks.map(bank => bank.sockets)
+  if bank_sizes.max() is some(largest)
+      and cables.first_where(cable => cable.pins > largest) is some(cable) {
+    fail Misfit.cable_too_large(listed.cable_label(cable), cable.pins, largest)
+  }
+
+  chosen = fitting.choose_banks(cables.map(cable => cable.pins), bank_sizes)
+    else fail Misfit.would_split(pins, sockets)
+  channels = fill_banks(listed.banks, cables, chosen)
+  Wiring { equipment: listed, cables, channels }
+}
+
+fn fill_banks(banks: [Bank], cables: [Cable], chosen: [Size]) -> List<Channel> {
+  proved require chosen.size == cables.size, every bank in chosen { bank < banks.size }
+  claim every contact: Contact {
+    channels_of(result, contact) == cables.count(cable => cable.carries(contact))
+  }
+
+  claim every channel in result { channel.is_true_to(cables) and channel.is_in(banks) }
+  claim keeps_cables_whole(result) and is_in_socket_order(result)
+
+  var channels = List<Channel>()
+  proof count_by_banks(cables, chosen, banks.size)
+  for index, bank in banks {
+    invariant every contact: Contact {
+      channels_of(channels, contact) == carriers_before(cables, chosen, contact, index)
+    }
+
+    invariant every channel in channels {
+      channel.bank < index
+        and channel.is_in(banks)
+        and channel.is_true_to(cables)
+        and channel.follows(chosen)
+    }
+
+    invariant keeps_cables_whole(channels) and is_in_socket_order(channels)
+
+    channels.append(fill_bank(index, bank.sockets, cables, chosen))
+  }
+
+  channels
+}
+
+// A bank's cables follow each other from socket 1, in the order of the description.
+fn fill_bank(bank: Size, sockets: Count, cables: [Cable], chosen: [Size]) -> List<Channel> {
+  proved require chosen.size == cables.size
+  claim every contact: Contact {
+    channels_of(result, contact) == carriers(cables, chosen, contact, bank, bank + 1, cables.size)
+  }
+
+  claim result.size == sockets and is_run(result, bank, 0) and keeps_cables_whole(result)
+  claim every channel in result { channel.is_true_to(cables) and channel.follows(chosen) }
+
+  var channels = List<Channel>()
+  for index, cable in cables {
+    invariant every contact: Contact {
+      channels_of(channels, contact) == carriers(cables, chosen, contact, bank, bank + 1, index)
+    }
+
+    invariant is_run(channels, bank, 0) and keeps_cables_whole(channels)
+    invariant every channel in channels {
+      channel.is_true_to(cables)
+        and channel.follows(chosen)
+        and channel.lead is some(lead)
+        and lead.cable < index
+    }
+
+    if chosen[index] == bank { channels.append(plug_in(cable, index, bank, channels.size)) }
+  }
+
+  if channels.size > sockets {
+    panic("the fitting gave a bank more pins than it has sockets")
+  }
+
+  spec plugged = channels
+  while channels.size < sockets {
+    invariant every contact: Contact {
+      channels_of(channels, contact) == channels_of(plugged, contact)
+    }
+
+    invariant channels.size <= sockets
+      and is_run(channels, bank, 0)
+      and keeps_cables_whole(channels)
+    invariant every channel in channels { channel.is_true_to(cables) and channel.follows(chosen) }
+
+    channels.push(Channel { bank, socket: channels.size + 1, lead: none })
+  }
+
+  channels
+}
+
+// The channels that a cable takes, in a bank whose first `used` sockets are taken.
+fn plug_in(cable: Cable, index: Size, bank: Size, used: Size) -> List<Channel> {
+  claim every contact: Contact {
+    channels_of(result, contact) == if cable.carries(contact) { 1 } else { 0 }
+  }
+
+  claim result.size == cable.pins and is_run(result, bank, used)
+  claim every at, channel in result {
+    channel.lead == Lead { cable: index, pin: at + 1, contact: cable.contact_on(at + 1) }
+  }
+
+  var channels = List<Channel>()
+  for pin in 1..cable.pins + 1 {
+    invariant every contact: Contact {
+      channels_of(channels, contact)
+        == if cable.carries(contact) and contact.number < cable.first + pin - 1 { 1 } else { 0 }
+    }
+
+    lead = Lead { cable: index, pin, contact: cable.contact_on(pin) }
+    channels.push(Channel { bank, socket: used + pin, lead })
+  }
+
+  channels
+}

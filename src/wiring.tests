@@ -1,0 +1,41 @@
+import ./description
+
+// Each channel as a bank, a socket and a contact, with * for a spare pin and - for an empty socket.
+fn sockets_of(text: Str) -> Text {
+  wired = connect(description.parse(text))
+  var sockets = List<Text>()
+  for channel in wired.channels {
+    held = match channel.lead {
+      some(Lead { contact: some(contact), .. }) => wired.equipment.label(contact)
+      some(_) => "*"
+      none => "-"
+    }
+
+    sockets.push("{wired.equipment.banks[channel.bank].name}{channel.socket}:{held}")
+  }
+
+  sockets.join(" ")
+}
+
+test "a cable that doesn't fit in the rest of a bank goes whole into the next" {
+  expect sockets_of("bank A sockets=3\nbank B sockets=3\nstrip S contacts=4 cables=2")
+    == "A1:S1 A2:S2 A3:- B1:S3 B2:S4 B3:-"
+}
+
+test "spare pins take up sockets" {
+  expect sockets_of("bank A sockets=4\nstrip S contacts=2 cables=3\nstrip T contacts=1")
+    == "A1:S1 A2:S2 A3:* A4:T1"
+}
+
+test "says why the cables don't fit" {
+  banks = "bank A sockets=8\nbank B sockets=8\n"
+  expect sockets_of("{banks}strip S contacts=17 cables=4") fails :too_few_sockets(20, 16)
+  expect sockets_of("{banks}strip S contacts=11 cables=2,9") fails :cable_too_large("S/2", 9, 8)
+  expect sockets_of("{banks}strip S contacts=15 cables=5") fails :would_split(15, 16)
+}
+
+test "a wildly mistyped size is refused at once" {
+  expect sockets_of(
+    "bank A sockets=8\nstrip S contacts=2000000000 cables=1"
+  ) fails :too_few_sockets(2_000_000_000, 8)
+}
