@@ -67,6 +67,16 @@ pub type Misfit =
   | cable_too_large(label: Text, pins: Int, largest_bank: Int)
   | would_split(pins: Int, sockets: Int)
 
+pub fn Misfit.message(self) -> Text {
+  match self {
+    :too_few_sockets(pins, sockets) =>
+      "the cables need {pins} sockets, but the banks have only {sockets}"
+    :cable_too_large(label, pins, largest) =>
+      "cable {label} has {pins} pins, but no bank has more than {largest} sockets"
+    :would_split(pins, sockets) => "the cables need {pins} of the {sockets} sockets, but can't all fit unless one is split between banks"
+  }
+}
+
 pub fn connect(take listed: Equipment) -> Wiring {
   claim if succeeds { identical(result.equipment, old listed) }
 
@@ -190,4 +200,17 @@ fn plug_in(cable: Cable, index: Size, bank: Size, used: Size) -> List<Channel> {
   }
 
   channels
+}
+
+// Consecutive channels of one bank, which hold one cable or are all empty. `start` is an index.
+pub data Block { bank: Size, start: Size, size: Size, cable: Size? }
+
+pub fn Wiring.blocks(self) -> List<Block> {
+  var blocks = List<Block>(), start = 0
+  for run in @channels.chunks_by(channel => (channel.bank, channel.lead?.cable)) {
+    blocks.push(Block { bank: run[0].bank, start, size: run.size, cable: run[0].lead?.cable })
+    start += run.size
+  }
+
+  blocks
 }

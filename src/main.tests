@@ -1,0 +1,53 @@
+// These tests run the real main on a simulated machine.
+import server/scenarios { CommandResult, run_command }
+
+const ward = """
+  bank A sockets=8
+  bank B sockets=8
+  grid G rows=2 columns=3 first=top-left along=rows cables=3
+  strip S contacts=3 cables=4
+  """
+
+// Runs a test's commands on a machine whose file `in` holds the description.
+fn with_description(text: Str, scene: fn()) {
+  scenarios.run(main, autostart: false, files: [("in", text)], scene)
+}
+
+fn refusal(exit_code: Int, message: Str) -> CommandResult {
+  CommandResult { exit_code, stderr: "chanmap: {message}\n" }
+}
+
+test "prints the plug chart" with scenarios {
+  chart = """
+    Bank  Sockets  Channels  Cable    Contacts  Notes
+    A     1..3     1..3      G/1      G1..3
+    A     4..6     4..6      G/2      G4..6
+    A     7..8     7..8      (empty)
+
+    B     1..4     9..12     S/1      S1..3     1 spare pin at the end
+    B     5..8     13..16    (empty)
+
+    """
+  with_description(ward, () => { expect run_command("in") == CommandResult { stdout: chart } })
+}
+
+test "a mistake is reported with its file and line" with scenarios {
+  with_description("{ward}\nstrip T", () => {
+    expect run_command("in") == refusal(1, "in:5: contacts= is missing")
+  })
+}
+
+test "cables that don't fit are refused" with scenarios {
+  with_description("{ward}\nstrip T contacts=7", () => {
+    expect run_command("in")
+      == refusal(1, "in: the cables need 17 sockets, but the banks have only 16")
+  })
+}
+
+test "a missing file or a wrong option exits with 2" with scenarios {
+  with_description(ward, () => {
+    expect run_command("x") == refusal(2, "x: no such file or folder")
+    expect run_command(each("", "in --what")).exit_code == 2
+    expect run_command("--help").stdout.contains("DESCRIPTION")
+  })
+}

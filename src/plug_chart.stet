@@ -1,0 +1,41 @@
+// The chart for the person who plugs in the cables.
+import unicode
+import ./equipment { Cable }
+import ./wiring { Block, Wiring }
+
+pub fn text(wired: Wiring) -> Text {
+  var rows: List<List<Text>> = [["Bank", "Sockets", "Channels", "Cable", "Contacts", "Notes"]]
+  for index, blocks in wired.blocks().chunks_by(block => block.bank).list() {
+    if index > 0 { rows.push([]) }
+    for block in blocks { rows.push(row(wired, block)) }
+  }
+
+  unicode.format_table(rows, [])
+}
+
+fn row(wired: Wiring, block: Block) -> List<Text> {
+  socket = wired.channels[block.start].socket
+  position: List<Text> = [
+    wired.equipment.banks[block.bank].name,
+    range(socket, socket + block.size - 1),
+    range(block.start + 1, block.start + block.size),
+  ]
+
+  index = block.cable else return position + ["(empty)"]
+  cable = wired.cables[index]
+  position + [wired.equipment.cable_label(cable), contacts(wired, cable), notes(cable)]
+}
+
+fn contacts(wired: Wiring, cable: Cable) -> Text {
+  "{wired.equipment.electrodes[cable.electrode].name}{range(cable.first, cable.last)}"
+}
+
+fn notes(cable: Cable) -> Text {
+  spare = cable.pins - (cable.last - cable.first + 1)
+  if spare == 0 { "" } else { "{spare.with_noun("spare pin", "spare pins")} at the end" }
+}
+
+// A dash would make G1-8 look like the name of a bipolar recipe.
+fn range(first: Int, last: Int) -> Text {
+  if first == last { "{first}" } else { "{first}..{last}" }
+}
