@@ -1,7 +1,70 @@
+import random
+
 test "each cable goes in the first bank that has room" {
   expect choose_banks([16, 10, 8, 6], [32, 32]) == [0, 0, 1, 0]
 }
 
 test "a cable isn't split to use the last sockets of two banks" {
   expect choose_banks([6, 6, 4], [8, 8]) is none
+}
+
+test "cables are rearranged if they don't fit in the order they're listed" {
+  expect choose_banks([4, 4, 6, 6], [10, 10]) == [0, 1, 0, 1]
+  expect choose_banks([4, 8], [8, 4]) == [1, 0]
+}
+
+test "a fit is found where taking the largest cable first fails" {
+  expect_fit([10, 8, 8, 6, 4, 4], [20, 20])
+}
+
+fn expect_fit(cables: [Count], banks: [Count]) {
+  chosen = choose_banks(cables, banks) else panic("no fit was found")
+  expect chosen.size == cables.size
+  var used = List.filled(banks.size, 0)
+  for index, bank in chosen { used[bank] += cables[index] }
+  for index, sockets in banks { expect used[index] <= sockets }
+}
+
+// Tries every bank for every cable.
+fn can_fit(cables: [Count], edit room: List<Int>) -> Bool {
+  pins = cables.first() else return true
+  for bank in 0..room.size {
+    room[bank] -= pins
+    if room[bank] >= 0 and can_fit(cables[1..], edit room) { return true }
+    room[bank] += pins
+  }
+
+  false
+}
+
+test "a tight fit is found exactly when trying everything finds one" {
+  var rng = random.new(1), fits = 0, rearranged = 0
+  for _ in 0..4000 {
+    cables: List<Count> = List.filled_by(2 + rng.below(8), _ => 1 + rng.below(12))
+    bank_count = 1 + rng.below(4)
+    share = cables.sum() / bank_count
+    banks: List<Count> = List.filled_by(bank_count, _ => max(1, share - 2 + rng.below(7)))
+    var room: List<Int> = banks.map(sockets => Int(sockets))
+    if can_fit(cables, edit room) {
+      expect_fit(cables, banks)
+      fits += 1
+      if first_fit(cables, banks) is none { rearranged += 1 }
+    } else {
+      expect choose_banks(cables, banks) is none
+    }
+  }
+
+  // The cases have to reach the search, with both of its answers.
+  expect rearranged > 300 and fits < 3000
+}
+
+test "large amplifiers are settled without trying everything" {
+  var even = List<Count>()
+  for index in 0..100 { even.push(4 + index % 7 * 2) }
+
+  // These have 990 pins, and even cables can use 992 of the 1,008 sockets.
+  expect_fit(even, List.filled(16, 63))
+  even.push(4)
+  expect choose_banks(even, List.filled(16, 63)) is none
+  expect choose_banks(List.filled(33, 12) + List.filled(20, 4), List.filled(16, 32)) is none
 }
