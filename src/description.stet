@@ -1,5 +1,5 @@
 // Reads the text in which staff describe their equipment. README.md gives the format.
-import ./equipment { Bank, CableSizes, Electrode, Equipment, Kind }
+import ./equipment { Bank, CableSizes, Electrode, Equipment, Kind, Span }
 import ./layout { Axis, Corner, Count, Layout, max_count }
 
 // The first thing that's wrong with a description. It has no line if it concerns the whole text.
@@ -34,7 +34,10 @@ fn add_statement(edit listed: Equipment, keyword: Str, words: [Str]) {
     "bank" => add_bank(edit listed, words)
     "strip" => add_strip(edit listed, words)
     "grid" => add_grid(edit listed, words)
-    else => fail problem("a line starts with bank, strip or grid, not '{keyword}'")
+    "faulty" => listed.faulty.append(read_spans(listed, words))
+    "unplugged" => unplug(edit listed, words)
+    else =>
+      fail problem("a line starts with bank, strip, grid, faulty or unplugged, not '{keyword}'")
   }
 }
 
@@ -113,11 +116,16 @@ fn read_count(what: Str, text: Str) -> Count {
 }
 
 // Names are kept this plain so that labels are safe in any table or analysis program.
+fn is_name(text: Str) -> Bool {
+  text.bytes.first() is some(initial)
+    and initial.is_letter()
+    and text.bytes.all(byte => byte.is_letter() or byte.is_digit() or byte is '_' | '\'')
+}
+
 fn read_name(words: [Str]) -> Text {
   name = words.first() else fail problem("a name is missing")
   if name.contains("=") { fail problem("a name is missing before '{name}'") }
-  is_plain = name.bytes.all(byte => byte.is_letter() or byte.is_digit() or byte is '_' | '\'')
-  if not is_plain or not name.bytes[0].is_letter() {
+  if not is_name(name) {
     fail problem("'{name}' must start with a letter, and have only A to Z, digits, _ and '")
   }
 
@@ -135,6 +143,65 @@ fn read_electrode_name(listed: Equipment, words: [Str]) -> Text {
   }
 
   name
+}
+
+fn unplug(edit listed: Equipment, words: [Str]) {
+  if words.is_empty() { fail problem("expected cables, such as G/2") }
+  for word in words {
+    (name, some(digits)) =
+      word.cut('/') else fail problem("expected a cable such as G/2, not '{word}'")
+    index = find_electrode(listed, name)
+    edit electrode = listed.electrodes[index]
+    number = read_count("a cable's number", digits)
+    if number > electrode.cable_count() {
+      fail problem(
+        "there's no {word}, as {name} has {electrode.cable_count().with_noun("cable", "cables")}"
+      )
+    }
+
+    _ = electrode.unplugged.add(number)
+  }
+}
+
+fn read_spans(listed: Equipment, words: [Str]) -> List<Span> {
+  if words.is_empty() { fail problem("expected contacts, such as G5 or G5..8") }
+  var spans = List<Span>()
+  for word in words { spans.push(read_span(listed, word)) }
+  spans
+}
+
+// Reads G5, G5..8, or G for all of an electrode's contacts.
+fn read_span(listed: Equipment, word: Str) -> Span {
+  (start, end) = word.cut_text("..")
+  name = without_final_digits(start)
+  digits = start.trim_prefix(name)
+  if not is_name(name) or (digits.is_empty() and end is not none) {
+    fail problem("expected contacts, such as G5 or G5..8, not '{word}'")
+  }
+
+  electrode = find_electrode(listed, name)
+  contacts = listed.electrodes[electrode].layout.contacts()
+  if digits.is_empty() { return Span { electrode, first: 1, last: contacts } }
+  first = read_count("a contact's number", digits)
+  last = read_count("the end of a range", end else digits)
+  if last < first { fail problem("{word} runs backward") }
+  if last > contacts {
+    fail problem(
+      "there's no {name}{last}, as {name} has {contacts.with_noun("contact", "contacts")}"
+    )
+  }
+
+  Span { electrode, first, last }
+}
+
+fn without_final_digits(text: Str) -> Str {
+  last = text.bytes.find_last_where(byte => not byte.is_digit()) else return ""
+  text.first_bytes(last + 1)
+}
+
+fn find_electrode(listed: Equipment, name: Str) -> Size {
+  listed.electrodes.find_where(electrode => electrode.name == name)
+    else fail problem("no electrode called '{name}' is listed above")
 }
 
 // The words of the form key=value on one line.

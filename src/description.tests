@@ -90,3 +90,38 @@ test "listed cables have to match the contacts" {
   expect complaint("strip T contacts=8 cables=4,4,").starts_with("a cable's size must be")
   expect complaint("strip T contacts=7 cables=4,4") == "none"
 }
+
+test "reads faulty contacts and unplugged cables" {
+  listed = parse("""
+    bank A sockets=8
+    strip S contacts=12 cables=4
+    strip T2b contacts=3
+    faulty S10 S2..4
+    faulty T2b T2b3
+    unplugged S/3 S/1 S/3
+    """)
+
+  expect listed.faulty.map(span => (span.electrode, span.first, span.last))
+    == [(0, 10, 10), (0, 2, 4), (1, 1, 3), (1, 3, 3)]
+  expect listed.electrodes.map(electrode => electrode.unplugged.keys()) == [[3, 1], []]
+}
+
+test "refuses contacts that don't exist, so that a typing slip can't leave one in use" {
+  expect complaint("faulty S7") == "there's no S7, as S has 6 contacts"
+  expect complaint("faulty S5..7") == "there's no S7, as S has 6 contacts"
+  expect complaint("faulty S0").starts_with("a contact's number must be")
+  expect complaint("faulty S4..2") == "S4..2 runs backward"
+  expect complaint("faulty {each("S4..", "S4..S5")}").starts_with("the end of a range must be")
+  expect complaint("faulty s1") == "no electrode called 's' is listed above"
+  expect complaint("faulty") == "expected contacts, such as G5 or G5..8"
+  word = each("S1-3", "S1,S2", "3", "S..3", "..", "é1")
+  expect complaint("faulty {word}") == "expected contacts, such as G5 or G5..8, not '{word}'"
+}
+
+test "refuses cables that don't exist" {
+  expect complaint("unplugged S/2") == "there's no S/2, as S has 1 cable"
+  expect complaint("unplugged S/0").starts_with("a cable's number must be")
+  expect complaint("unplugged S1") == "expected a cable such as G/2, not 'S1'"
+  expect complaint("unplugged T/1") == "no electrode called 'T' is listed above"
+  expect complaint("unplugged") == "expected cables, such as G/2"
+}

@@ -1,7 +1,11 @@
 // What a description lists, and how each electrode's contacts are divided among its cables.
 import ./layout { Count, Layout }
 
-pub data Equipment { banks: List<Bank> = [], electrodes: List<Electrode> = [] }
+pub data Equipment {
+  banks: List<Bank> = [],
+  electrodes: List<Electrode> = [],
+  faulty: List<Span> = [],
+}
 
 pub data Bank { name: Text, sockets: Count }
 
@@ -10,10 +14,23 @@ pub type Kind = strip | grid
 // The pins on each of an electrode's cables. A single size repeats until every contact has a cable.
 pub type CableSizes = List<Count> where it.size > 0
 
-pub data Electrode { name: Text, kind: Kind, layout: Layout, cable_sizes: CableSizes }
+pub data Electrode {
+  name: Text,
+  kind: Kind,
+  layout: Layout,
+  cable_sizes: CableSizes,
+  unplugged: Set<Int> = Set(),  // The numbers of the cables that are left out.
+}
 
 // `electrode` is an index into the equipment's list, and `number` starts at 1.
 pub data Contact { electrode: Size, number: Int }
+
+// The contacts of one electrode from `first` to `last`.
+pub data Span { electrode: Size, first: Int, last: Int }
+
+pub fn Span.has(self, contact: Contact) -> Bool {
+  @electrode == contact.electrode and @first <= contact.number <= @last
+}
 
 // A cable carries the contacts from `first` to `last` on its first pins. Any other pins are spare,
 // but still take up sockets. An electrode's cables are numbered from 1.
@@ -37,6 +54,18 @@ pub spec fn Equipment.has(self, contact: Contact) -> Bool {
     and 1 <= contact.number <= @electrodes[contact.electrode].layout.contacts()
 }
 
+pub spec fn Equipment.is_connected(self, contact: Contact) -> Bool {
+  any cable in @cables() { cable.carries(contact) and @is_plugged(cable) }
+}
+
+pub fn Equipment.is_plugged(self, cable: Cable) -> Bool {
+  not @electrodes[cable.electrode].unplugged.has(cable.number)
+}
+
+pub fn Equipment.is_faulty(self, contact: Contact) -> Bool {
+  @faulty.any(span => span.has(contact))
+}
+
 pub fn Equipment.label(self, contact: Contact) -> Text {
   "{@electrodes[contact.electrode].name}{contact.number}"
 }
@@ -51,12 +80,15 @@ fn Electrode.cable_size(self, number: Int) -> Count {
   @cable_sizes[(number - 1) % @cable_sizes.size]
 }
 
-fn Electrode.cable_count(self) -> Int {
+pub fn Electrode.cable_count(self) -> Int {
   if @cable_sizes is [pins] { @layout.contacts().ceil_div(pins) } else { @cable_sizes.size }
 }
 
-// How many sockets the electrode's cables take up.
-pub fn Electrode.pins(self) -> Int { @cable_sizes.sum() * (@cable_count() / @cable_sizes.size) }
+// How many sockets the electrode's plugged cables take up.
+pub fn Electrode.pins(self) -> Int {
+  repeats = @cable_count() / @cable_sizes.size
+  @cable_sizes.sum() * repeats - @unplugged.keys().sum(number => @cable_size(number))
+}
 
 // Every electrode's cables, in the order of the description.
 pub fn Equipment.cables(self) -> List<Cable> {
@@ -64,6 +96,8 @@ pub fn Equipment.cables(self) -> List<Cable> {
   claim every contact: Contact {
     result.count(cable => cable.carries(contact)) == if @has(contact) { 1 } else { 0 }
   }
+
+  claim every cable in result { cable.electrode < @electrodes.size }
 
   var cables = List<Cable>()
   for index, electrode in @electrodes {
@@ -91,4 +125,12 @@ pub fn Equipment.cables(self) -> List<Cable> {
   }
 
   cables
+}
+
+pub fn Equipment.plugged_cables(self) -> List<Cable> {
+  claim every contact: Contact {
+    result.count(cable => cable.carries(contact)) == if @is_connected(contact) { 1 } else { 0 }
+  }
+
+  @cables().filter(cable => @is_plugged(cable))
 }

@@ -51,3 +51,20 @@ test "a missing file or a wrong option exits with 2" with scenarios {
     expect run_command("--help").stdout.contains("DESCRIPTION")
   })
 }
+
+test "the chart shows faulty contacts and unplugged cables" with scenarios {
+  chart = """
+    Bank  Sockets  Channels  Cable    Contacts  Notes
+    A     1..3     1..3      G/2      G4..6
+    A     4..7     4..7      S/1      S1..3     faulty: S2 S3; 1 spare pin at the end
+    A     8        8         (empty)
+
+    B     1..8     9..16     (empty)
+
+    -     -        -         G/1      G1..3     leave unplugged
+
+    """
+  with_description("{ward}\nfaulty S2..3\nunplugged G/1", () => {
+    expect run_command("in") == CommandResult { stdout: chart }
+  })
+}

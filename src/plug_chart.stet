@@ -1,6 +1,6 @@
 // The chart for the person who plugs in the cables.
 import unicode
-import ./equipment { Cable }
+import ./equipment { Cable, Contact, Equipment }
 import ./wiring { Block, Wiring }
 
 pub fn text(wired: Wiring) -> Text {
@@ -8,6 +8,20 @@ pub fn text(wired: Wiring) -> Text {
   for index, blocks in wired.blocks().chunks_by(block => block.bank).list() {
     if index > 0 { rows.push([]) }
     for block in blocks { rows.push(row(wired, block)) }
+  }
+
+  listed = wired.equipment
+  unplugged = listed.cables().filter(cable => not listed.is_plugged(cable))
+  if not unplugged.is_empty() { rows.push([]) }
+  for cable in unplugged {
+    rows.push([
+      "-",
+      "-",
+      "-",
+      listed.cable_label(cable),
+      contacts(listed, cable),
+      "leave unplugged",
+    ])
   }
 
   unicode.format_table(rows, [])
@@ -23,16 +37,31 @@ fn row(wired: Wiring, block: Block) -> List<Text> {
 
   index = block.cable else return position + ["(empty)"]
   cable = wired.cables[index]
-  position + [wired.equipment.cable_label(cable), contacts(wired, cable), notes(cable)]
+  position + [
+    wired.equipment.cable_label(cable),
+    contacts(wired.equipment, cable),
+    notes(wired.equipment, cable),
+  ]
 }
 
-fn contacts(wired: Wiring, cable: Cable) -> Text {
-  "{wired.equipment.electrodes[cable.electrode].name}{range(cable.first, cable.last)}"
+fn contacts(listed: Equipment, cable: Cable) -> Text {
+  "{listed.electrodes[cable.electrode].name}{range(cable.first, cable.last)}"
 }
 
-fn notes(cable: Cable) -> Text {
+fn notes(listed: Equipment, cable: Cable) -> Text {
+  var faulty = List<Text>(), remarks = List<Text>()
+  for number in cable.first..=cable.last {
+    contact = Contact { electrode: cable.electrode, number }
+    if listed.is_faulty(contact) { faulty.push(listed.label(contact)) }
+  }
+
+  if not faulty.is_empty() { remarks.push("faulty: {faulty.join(" ")}") }
   spare = cable.pins - (cable.last - cable.first + 1)
-  if spare == 0 { "" } else { "{spare.with_noun("spare pin", "spare pins")} at the end" }
+  if spare > 0 {
+    remarks.push("{spare.with_noun("spare pin", "spare pins")} at the end")
+  }
+
+  remarks.join("; ")
 }
 
 // A dash would make G1-8 look like the name of a bipolar recipe.

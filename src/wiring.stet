@@ -19,12 +19,12 @@ pub type Wiring {
   pub readonly cables: List<Cable>,
   pub readonly channels: List<Channel>,
 }
-  // Each contact has exactly one channel, and no channel has a contact that doesn't exist.
+  // Each connected contact has exactly one channel, and no other contact has any.
   claim every contact: Contact {
     @channels.count(channel => channel.contact() == contact)
-      == if @equipment.has(contact) { 1 } else { 0 }
+      == if @equipment.is_connected(contact) { 1 } else { 0 }
   }
-  claim @cables == @equipment.cables()
+  claim @cables == @equipment.plugged_cables()
   // A cable is never split: its pins are in one bank, in order, with no gaps between them.
   claim keeps_cables_whole(@channels)
   claim every channel in @channels { channel.is_true_to(@cables) }
@@ -85,7 +85,7 @@ pub fn connect(take listed: Equipment) -> Wiring {
   sockets = listed.banks.sum(bank => bank.sockets)
   if pins > sockets { fail Misfit.too_few_sockets(pins, sockets) }
 
-  cables = listed.cables()
+  cables = listed.plugged_cables()
   bank_sizes: List<Count> = listed.banks.map(bank => bank.sockets)
   if bank_sizes.max() is some(largest)
       and cables.first_where(cable => cable.pins > largest) is some(cable) {

@@ -39,3 +39,13 @@ test "a wildly mistyped size is refused at once" {
     "bank A sockets=8\nstrip S contacts=2000000000 cables=1"
   ) fails :too_few_sockets(2_000_000_000, 8)
 }
+
+test "an unplugged cable takes no sockets" {
+  expect sockets_of("bank A sockets=3\nstrip S contacts=7 cables=2,4,1\nunplugged S/2")
+    == "A1:S1 A2:S2 A3:S7"
+}
+
+test "a faulty contact keeps its channel, and moves no other" {
+  text = "bank A sockets=4\nstrip S contacts=3"
+  expect sockets_of("{text}\nfaulty S2") == sockets_of(text)
+}
