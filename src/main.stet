@@ -1,17 +1,24 @@
-// chanmap DESCRIPTION
+// chanmap DESCRIPTION [--out FOLDER [--replace]]
 //
-// Reads a description of electrodes and amplifier banks, and prints the plug chart.
+// Reads a description of electrodes and amplifier banks, prints the plug chart, and saves the
+// channel files.
 import cli
+import error
 import io
 import system
 import ./description
+import ./output
 import ./plug_chart
 import ./wiring
 
 // Fits electrode cables to amplifier sockets, and prints the plug chart.
-data Options { description: cli.File }
+data Options {
+  description: cli.File,
+  out: cli.File?,  // also save the chart, tables and diagrams in this folder
+  replace: Bool,   // replace an earlier run's files in that folder
+} where not replace or out is not none, "--replace needs --out"
 
-Options is cli.Cli { description as "DESCRIPTION" }
+Options is cli.Cli { description as "DESCRIPTION", out as "-o --out FOLDER" }
 
 // Why a run stopped, with the message for the user.
 type Failure = bad_description(Text) | bad_file(Text)
@@ -28,8 +35,30 @@ fn read_wiring(file: cli.File) -> wiring.Wiring {
   }
 }
 
+fn save(wired: wiring.Wiring, folder: cli.File, options: Options) {
+  name = folder.text()
+  {
+    if io.is_within(options.description.path(), folder.path()) {
+      fail output.Occupied.has_other_file("the description")
+    }
+
+    output.save(wired, folder.path(), options.replace)
+  } catch e {
+    fail Failure.bad_file(match e {
+      output.Occupied(:not_a_folder) => "{name} isn't a folder"
+      output.Occupied(:has_earlier_run) =>
+        "{name} has an earlier run's files; use --replace to replace them"
+      output.Occupied(:has_other_file(other)) =>
+        "{name} holds {other}; choose a folder that's only for the output"
+      io.Error(reason) => reason.unquoted()
+      error.Error(reason) => "{name} couldn't be saved: {reason.text()}"
+    })
+  }
+}
+
 fn run(options: Options) {
   wired = read_wiring(options.description)
+  if options.out is some(folder) { save(wired, folder, options) }
   io.write_stdout(plug_chart.text(wired)) catch e {
     fail Failure.bad_file("the chart wasn't printed in full: {e.unquoted()}")
   }

@@ -1,0 +1,53 @@
+// Saves a run's files as one folder, which appears whole or not at all. Weights that were read
+// with another run's channel table would silently mix the wrong contacts.
+import error
+import file_trees
+import io
+import system
+import ./plug_chart
+import ./tables
+import ./wiring { Wiring }
+
+table File   | file_name: Str {
+  plug_chart | "plug-chart.txt"
+  channels   | "channels.csv"
+}
+
+// Why the folder that's already there can't be used.
+pub type Occupied = not_a_folder | has_earlier_run | has_other_file(Text)
+
+pub fn save(wired: Wiring, folder: Path, may_replace: Bool) {
+  if obstacle(folder, may_replace) is some(reason) { fail reason }
+  options = system.TreeOptions {
+    max_total_bytes: Size.largest(),
+    mode: 0o666,
+    allow_empty_target: true,
+    replace_target: may_replace,
+  }
+
+  file_trees.save_tree_with(folder, options, tree => {
+    for file in File.all {
+      tree.add_file(file.file_name, fill: add => write(wired, file, add))
+    }
+  })
+}
+
+// Replacing a folder removes all that's in it, so it may hold only the files that a run writes.
+fn obstacle(folder: Path, may_replace: Bool) -> Occupied? {
+  found = try io.stat(folder)
+  if found.kind is not :folder { return :not_a_folder }
+  entries = io.list(folder)
+  for entry in entries {
+    is_ours = entry.stat.kind is :file and File.all.any(file => file.file_name == entry.name)
+    if not is_ours { return :has_other_file(entry.name) }
+  }
+
+  if entries.is_empty() or may_replace { none } else { :has_earlier_run }
+}
+
+fn write(wired: Wiring, file: File, add: fn([u8]) fails error.Error) {
+  match file {
+    :plug_chart => add(plug_chart.text(wired))
+    :channels => add(tables.channels(wired))
+  }
+}
