@@ -66,6 +66,10 @@ pub fn Equipment.is_faulty(self, contact: Contact) -> Bool {
   @faulty.any(span => span.has(contact))
 }
 
+pub spec fn Equipment.works(self, contact: Contact) -> Bool {
+  @is_connected(contact) and not @is_faulty(contact)
+}
+
 pub fn Equipment.label(self, contact: Contact) -> Text {
   "{@electrodes[contact.electrode].name}{contact.number}"
 }
@@ -133,4 +137,36 @@ pub fn Equipment.plugged_cables(self) -> List<Cable> {
   }
 
   @cables().filter(cable => @is_plugged(cable))
+}
+
+// Two contacts that are side by side, the one with the lower number first.
+pub data Neighbors { low: Contact, high: Contact }
+
+pub spec fn Equipment.are_neighbors(self, low: Contact, high: Contact) -> Bool {
+  low.electrode == high.electrode
+    and low.electrode < @electrodes.size
+    and low.number < high.number
+    and layout.are_neighbors(@electrodes[low.electrode].layout, low.number, high.number)
+}
+
+pub fn Equipment.neighbors(self) -> List<Neighbors> {
+  claim every pair in result { @are_neighbors(pair.low, pair.high) }
+  claim every low: Contact, high: Contact {
+    if @are_neighbors(low, high) { result.has(Neighbors { low, high }) }
+  }
+
+  var pairs = List<Neighbors>()
+  for index, electrode in @electrodes {
+    invariant every low: Contact, high: Contact {
+      if @are_neighbors(low, high) and low.electrode < index { pairs.has(Neighbors { low, high }) }
+    }
+
+    numbers = electrode.layout.neighbor_pairs()
+    pairs.append(numbers.map(pair => Neighbors {
+      low: Contact { electrode: index, number: pair.low },
+      high: Contact { electrode: index, number: pair.high },
+    }))
+  }
+
+  pairs
 }

@@ -4,6 +4,7 @@ import error
 import file_trees
 import io
 import system
+import ./montage
 import ./plug_chart
 import ./tables
 import ./wiring { Wiring }
@@ -11,6 +12,8 @@ import ./wiring { Wiring }
 table File   | file_name: Str {
   plug_chart | "plug-chart.txt"
   channels   | "channels.csv"
+  neighbors  | "neighbors.csv"
+  bipolar    | "weights-bipolar.csv"
 }
 
 // Why the folder that's already there can't be used.
@@ -49,5 +52,7 @@ fn write(wired: Wiring, file: File, add: fn([u8]) fails error.Error) {
   match file {
     :plug_chart => add(plug_chart.text(wired))
     :channels => add(tables.channels(wired))
+    :neighbors => add(tables.neighbors(wired))
+    :bipolar => tables.write_weights(wired, montage.bipolar(wired), add)
   }
 }

@@ -1,6 +1,7 @@
 // The CSV tables that analysis software reads.
 import csv
 import ./equipment { Contact }
+import ./montage { Recipe }
 import ./wiring { Wiring }
 
 type Status = good | faulty | spare | empty
@@ -52,4 +53,54 @@ fn contact_cells(wired: Wiring, held: Contact?) -> List<Text> {
   electrode = wired.equipment.electrodes[contact.electrode]
   place = electrode.layout.place_of(contact.number)
   [electrode.name, "{contact.number}", "{place.row}", "{place.column}"]
+}
+
+// One row for each two neighbors, with the reason if they aren't compared.
+pub fn neighbors(wired: Wiring) -> Text {
+  listed = wired.equipment
+  var out = new_writer()
+  out.write_row(["first", "second", "first_channel", "second_channel", "along", "status", "recipe"])
+  for pair in listed.neighbors() {
+    sheet = listed.electrodes[pair.low.electrode].layout
+    shares_row = sheet.place_of(pair.low.number).row == sheet.place_of(pair.high.number).row
+    outcome: List<Text> = match montage.compare(wired, pair) {
+      some(recipe) => ["compared", recipe.name]
+      none if listed.is_faulty(pair.low) or listed.is_faulty(pair.high) => ["faulty", ""]
+      none => ["unplugged", ""]
+    }
+
+    contacts: List<Text> = [
+      listed.label(pair.low),
+      listed.label(pair.high),
+      channel_cell(wired, pair.low),
+      channel_cell(wired, pair.high),
+      if shares_row { "row" } else { "column" },
+    ]
+
+    out.write_row(contacts + outcome)
+  }
+
+  out.take_text()
+}
+
+fn channel_cell(wired: Wiring, contact: Contact) -> Text {
+  if wired.channel_of(contact) is some(index) { "{index + 1}" } else { "" }
+}
+
+// One row for each recipe and one column for each channel, so that the matrix applies to a
+// recording as it is. It grows with the square of the channels, so it goes out a row at a time.
+pub fn write_weights<E>(wired: Wiring, recipes: [Recipe], add: fn([u8]) fails E) {
+  proved require every recipe in recipes { recipe.is_sound(wired) }
+
+  var out = new_writer()
+  out.write_cell("recipe")
+  out.write_cell("divisor")
+  for index in 0..wired.channels.size { out.write_cell(label(wired, index)) }
+  add(out.take_text())
+  for recipe in recipes {
+    out.write_cell(recipe.name)
+    out.write_cell("{recipe.divisor()}")
+    for weight in recipe.weights(wired) { out.write_cell("{weight}") }
+    add(out.take_text())
+  }
 }

@@ -21,3 +21,36 @@ test "the channel table has a row for every socket" {
 
     """
 }
+
+test "the neighbor table says why a pair isn't compared" {
+  wired = wire("""
+    bank A sockets=6
+    strip S contacts=3 cables=2
+    grid G rows=2 columns=2 first=top-left along=columns
+    faulty G4
+    unplugged S/2
+    """)
+
+  expect neighbors(wired) == """
+    first,second,first_channel,second_channel,along,status,recipe
+    S1,S2,1,2,row,compared,S1-S2
+    S2,S3,2,,row,unplugged,
+    G1,G2,3,4,column,compared,G1-G2
+    G3,G4,5,6,column,faulty,
+    G1,G3,3,5,row,compared,G1-G3
+    G2,G4,4,6,row,faulty,
+
+    """
+}
+
+test "a weight table has a column for every channel" {
+  wired = wire("bank A sockets=3\nbank B sockets=2\nstrip S contacts=4 cables=2\nfaulty S1")
+  var table = List<u8>()
+  write_weights(wired, montage.bipolar(wired), bytes => table.extend(bytes))
+  expect table.utf8() == """
+    recipe,divisor,S1,S2,unused.3,S3,S4
+    S2-S3,1,0,1,0,-1,0
+    S3-S4,1,0,0,0,1,-1
+
+    """
+}

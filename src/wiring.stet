@@ -18,6 +18,7 @@ pub type Wiring {
   pub readonly equipment: Equipment,
   pub readonly cables: List<Cable>,
   pub readonly channels: List<Channel>,
+  indexes: Map<Contact, Size>,
 }
   // Each connected contact has exactly one channel, and no other contact has any.
   claim every contact: Contact {
@@ -31,6 +32,16 @@ pub type Wiring {
   // Each channel is a socket that exists, and no socket is used twice.
   claim every channel in @channels { channel.is_in(@equipment.banks) }
   claim is_in_socket_order(@channels)
+  claim is_index_of(@indexes, @channels)
+
+spec fn is_index_of(indexes: Map<Contact, Size>, channels: [Channel]) -> Bool {
+  (every contact, index in indexes {
+    index < channels.size and channels[index].contact() == contact
+  })
+    and every channel in channels {
+      if channel.contact() is some(contact) { indexes.has(contact) }
+    }
+}
 
 spec fn keeps_cables_whole(channels: [Channel]) -> Bool {
   every a in channels, b in channels {
@@ -95,7 +106,21 @@ pub fn connect(take listed: Equipment) -> Wiring {
   chosen = fitting.choose_banks(cables.map(cable => cable.pins), bank_sizes)
     else fail Misfit.would_split(pins, sockets)
   channels = fill_banks(listed.banks, cables, chosen)
-  Wiring { equipment: listed, cables, channels }
+  indexes = index_contacts(channels)
+  Wiring { equipment: listed, cables, channels, indexes }
+}
+
+fn index_contacts(channels: [Channel]) -> Map<Contact, Size> {
+  claim is_index_of(result, channels)
+
+  var indexes = Map<Contact, Size>()
+  for index, channel in channels {
+    invariant is_index_of(indexes, channels[..index])
+
+    if channel.contact() is some(contact) { indexes[contact] = index }
+  }
+
+  indexes
 }
 
 fn fill_banks(banks: [Bank], cables: [Cable], chosen: [Size]) -> List<Channel> {
@@ -200,6 +225,26 @@ fn plug_in(cable: Cable, index: Size, bank: Size, used: Size) -> List<Channel> {
   }
 
   channels
+}
+
+// Returns none if the contact's cable is unplugged.
+pub fn Wiring.channel_of(self, contact: Contact) -> Size? {
+  claim (result is not none) == @equipment.is_connected(contact)
+  claim if result is some(index) {
+    index < @channels.size and @channels[index].contact() == contact
+  }
+
+  @indexes.get(contact)
+}
+
+// Returns none if the contact is unplugged or faulty.
+pub fn Wiring.good_channel_of(self, contact: Contact) -> Size? {
+  if @equipment.is_faulty(contact) { none } else { @channel_of(contact) }
+}
+
+// Whether the channel has a contact that isn't faulty.
+pub spec fn Wiring.is_good(self, index: Size) -> Bool {
+  @channels[index].contact() is some(contact) and not @equipment.is_faulty(contact)
 }
 
 // Consecutive channels of one bank, which hold one cable or are all empty. `start` is an index.

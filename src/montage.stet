@@ -1,0 +1,108 @@
+// The recipes that subtract some channels from others, and their weights.
+import ./equipment { Neighbors }
+import ./wiring { Wiring }
+
+// The indexes of channels whose signals are averaged. Many recipes may share one.
+pub type Side = Frozen<List<Size>>
+
+// The average of the `plus` channels, less the average of the `minus` channels.
+pub data Recipe { name: Text, plus: Side, minus: Side }
+
+pub spec fn Recipe.is_sound(self, wired: Wiring) -> Bool {
+  is_sound_side(@plus, wired) and is_sound_side(@minus, wired)
+}
+
+spec fn is_sound_side(side: [Size], wired: Wiring) -> Bool {
+  side.size > 0 and every index in side { index < wired.channels.size and wired.is_good(index) }
+}
+
+// Weights are whole numbers over this divisor, since thirds in decimals wouldn't add up to zero.
+pub fn Recipe.divisor(self) -> Int { @plus.size * @minus.size }
+
+// One weight for each of the amplifier's channels.
+pub fn Recipe.weights(self, wired: Wiring) -> List<Int> {
+  proved require @is_sound(wired)
+  claim result.size == wired.channels.size
+  claim every index, weight in result {
+    weight == @plus.count_of(index) * @minus.size - @minus.count_of(index) * @plus.size
+  }
+
+  claim result.sum() == 0
+
+  // Only a connected contact that isn't faulty gets any weight.
+  claim every index, weight in result {
+    weight == 0
+      or (wired.channels[index].contact() is some(contact)
+        and not wired.equipment.is_faulty(contact))
+  }
+
+  var weights = List.filled(wired.channels.size, 0)
+  add_weight(edit weights, @plus, @minus.size)
+  add_weight(edit weights, @minus, -@plus.size)
+  weights
+}
+
+fn add_weight(edit weights: List<Int>, side: [Size], weight: Int) {
+  proved require every index in side { index < weights.size }
+  claim weights.size == (old weights).size
+  claim weights.sum() == (old weights).sum() + side.size * weight
+  claim every index in 0..weights.size {
+    weights[index] == (old weights)[index] + side.count_of(index) * weight
+  }
+
+  for done, channel in side {
+    invariant weights.size == (old weights).size
+    invariant weights.sum() == (old weights).sum() + done * weight
+    invariant every index in 0..weights.size {
+      weights[index] == (old weights)[index] + side[..done].count_of(index) * weight
+    }
+
+    weights[channel] += weight
+  }
+}
+
+// A recipe for each two neighbors that both work. Nothing bridges the gap that a faulty one leaves.
+pub fn bipolar(wired: Wiring) -> List<Recipe> {
+  claim every recipe in result { recipe.is_sound(wired) }
+  claim every recipe in result {
+    recipe.contacts(wired) is some(pair) and wired.equipment.are_neighbors(pair.low, pair.high)
+  }
+
+  claim every pair: Neighbors {
+    if wired.equipment.are_neighbors(pair.low, pair.high)
+        and wired.equipment.works(pair.low)
+        and wired.equipment.works(pair.high) {
+      any recipe in result { recipe.contacts(wired) == pair }
+    }
+  }
+
+  wired.equipment.neighbors().filter_map(pair => compare(wired, pair))
+}
+
+// The two contacts of a recipe that subtracts one channel from one other.
+spec fn Recipe.contacts(self, wired: Wiring) -> Neighbors? {
+  if @plus.size != 1 or @minus.size != 1 { return none }
+  low = try (try wired.channels.get(@plus[0])).contact()
+  high = try (try wired.channels.get(@minus[0])).contact()
+  Neighbors { low, high }
+}
+
+// Returns none if either contact is faulty or unplugged.
+pub fn compare(wired: Wiring, pair: Neighbors) -> Recipe? {
+  claim (result is not none)
+    == (wired.equipment.works(pair.low) and wired.equipment.works(pair.high))
+  claim if result is some(recipe) { recipe.is_sound(wired) and recipe.contacts(wired) == pair }
+
+  low = try wired.good_channel_of(pair.low)
+  high = try wired.good_channel_of(pair.high)
+  Recipe {
+    name: "{wired.equipment.label(pair.low)}-{wired.equipment.label(pair.high)}",
+    plus: alone(low),
+    minus: alone(high),
+  }
+}
+
+fn alone(channel: Size) -> Side {
+  channels: List<Size> = [channel]
+  Frozen.of(channels)
+}
