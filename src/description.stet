@@ -1,5 +1,5 @@
 // Reads the text in which staff describe their equipment. README.md gives the format.
-import ./equipment { Bank, CableSizes, Electrode, Equipment, Kind, Span }
+import ./equipment { Bank, CableSizes, Electrode, Equipment, Group, Kind, Polarity, Span }
 import ./layout { Axis, Corner, Count, Layout, max_count }
 
 // The first thing that's wrong with a description. It has no line if it concerns the whole text.
@@ -36,8 +36,11 @@ fn add_statement(edit listed: Equipment, keyword: Str, words: [Str]) {
     "grid" => add_grid(edit listed, words)
     "faulty" => listed.faulty.append(read_spans(listed, words))
     "unplugged" => unplug(edit listed, words)
-    else =>
-      fail problem("a line starts with bank, strip, grid, faulty or unplugged, not '{keyword}'")
+    "group" => add_group(edit listed, words)
+    "polarity" => set_polarity(edit listed, words)
+    else => fail problem(
+      "a line starts with bank, strip, grid, faulty, unplugged, group or polarity, not '{keyword}'"
+    )
   }
 }
 
@@ -138,11 +141,32 @@ fn read_electrode_name(listed: Equipment, words: [Str]) -> Text {
     fail problem("{name} can't end in a digit, which would run into its contacts' numbers")
   }
 
+  check_unused(listed, name)
+  name
+}
+
+// Electrodes and groups share their names, since a recipe's name can hold either.
+fn check_unused(listed: Equipment, name: Str) {
   if listed.electrodes.any(electrode => electrode.name.equals_no_case_ascii(name)) {
     fail problem("there's already an electrode called {name}")
   }
 
-  name
+  if listed.groups.any(group => group.name.equals_no_case_ascii(name)) {
+    fail problem("there's already a group called {name}")
+  }
+}
+
+fn add_group(edit listed: Equipment, words: [Str]) {
+  name = read_name(words)
+  check_unused(listed, name)
+  spans = read_spans(listed, words[1..])
+  listed.groups.push(Group { name, spans })
+}
+
+fn set_polarity(edit listed: Equipment, words: [Str]) {
+  if listed.polarity is not none { fail problem("the polarity is given twice") }
+  listed.polarity = Polarity.all.first_where(polarity => words == [polarity.word])
+    else fail problem("the polarity must be {either(Polarity.all.map(polarity => polarity.word))}")
 }
 
 fn unplug(edit listed: Equipment, words: [Str]) {
@@ -180,8 +204,8 @@ fn read_span(listed: Equipment, word: Str) -> Span {
   }
 
   electrode = find_electrode(listed, name)
+  if digits.is_empty() { return listed.whole_electrode(electrode) }
   contacts = listed.electrodes[electrode].layout.contacts()
-  if digits.is_empty() { return Span { electrode, first: 1, last: contacts } }
   first = read_count("a contact's number", digits)
   last = read_count("the end of a range", end else digits)
   if last < first { fail problem("{word} runs backward") }

@@ -125,3 +125,26 @@ test "refuses cables that don't exist" {
   expect complaint("unplugged T/1") == "no electrode called 'T' is listed above"
   expect complaint("unplugged") == "expected cables, such as G/2"
 }
+
+test "reads groups and the polarity" {
+  listed = parse(
+    "bank A sockets=8\nstrip S contacts=6\ngroup Tip1 S1..2 S4\npolarity contact-minus-average"
+  )
+  spans: List<Span> = [
+    Span { electrode: 0, first: 1, last: 2 },
+    Span { electrode: 0, first: 4, last: 4 },
+  ]
+  expect listed.groups == [Group { name: "Tip1", spans }]
+  expect listed.polarity == :contact_minus_average
+}
+
+test "refuses a wrong group or polarity" {
+  expect complaint("group S S1..2") == "there's already an electrode called S"
+  expect complaint("group T S\n{each("group t S", "strip t contacts=1")}")
+    == "there's already a group called t"
+  expect complaint("group T") == "expected contacts, such as G5 or G5..8"
+  expect complaint("polarity {each("", "up", "average-minus-contact too")}")
+    == "the polarity must be average-minus-contact or contact-minus-average"
+  expect complaint("polarity average-minus-contact\npolarity contact-minus-average")
+    == "the polarity is given twice"
+}

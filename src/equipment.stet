@@ -5,6 +5,16 @@ pub data Equipment {
   banks: List<Bank> = [],
   electrodes: List<Electrode> = [],
   faulty: List<Span> = [],
+  groups: List<Group> = [],
+  polarity: Polarity? = none,
+}
+
+// Contacts that are averaged together. One that's in several spans counts once.
+pub data Group { name: Text, spans: List<Span> }
+
+pub table Polarity      | word: Str {
+  average_minus_contact | "average-minus-contact"
+  contact_minus_average | "contact-minus-average"
 }
 
 pub data Bank { name: Text, sockets: Count }
@@ -31,6 +41,8 @@ pub data Span { electrode: Size, first: Int, last: Int }
 pub fn Span.has(self, contact: Contact) -> Bool {
   @electrode == contact.electrode and @first <= contact.number <= @last
 }
+
+pub fn Group.has(self, contact: Contact) -> Bool { @spans.any(span => span.has(contact)) }
 
 // A cable carries the contacts from `first` to `last` on its first pins. Any other pins are spare,
 // but still take up sockets. An electrode's cables are numbered from 1.
@@ -137,6 +149,21 @@ pub fn Equipment.plugged_cables(self) -> List<Cable> {
   }
 
   @cables().filter(cable => @is_plugged(cable))
+}
+
+pub fn Equipment.whole_electrode(self, index: Size) -> Span {
+  Span { electrode: index, first: 1, last: @electrodes[index].layout.contacts() }
+}
+
+pub fn Equipment.common_group(self) -> Group {
+  Group { name: "all", spans: List.filled_by(@electrodes.size, index => @whole_electrode(index)) }
+}
+
+pub fn Equipment.electrode_groups(self) -> List<Group> {
+  List.filled_by(@electrodes.size, index => Group {
+    name: @electrodes[index].name,
+    spans: [@whole_electrode(index)],
+  })
 }
 
 // Two contacts that are side by side, the one with the lower number first.

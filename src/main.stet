@@ -7,6 +7,7 @@ import error
 import io
 import system
 import ./description
+import ./montage
 import ./output
 import ./plug_chart
 import ./wiring
@@ -56,8 +57,19 @@ fn save(wired: wiring.Wiring, folder: cli.File, options: Options) {
   }
 }
 
+fn warn_of_missing_averages(wired: wiring.Wiring) {
+  for group in wired.equipment.electrode_groups() + wired.equipment.groups {
+    if montage.is_too_small(wired, group) {
+      io.print_error(
+        "chanmap: warning: {group.name} has no average, as it has fewer than two working contacts"
+      )
+    }
+  }
+}
+
 fn run(options: Options) {
   wired = read_wiring(options.description)
+  warn_of_missing_averages(wired)
   if options.out is some(folder) { save(wired, folder, options) }
   io.write_stdout(plug_chart.text(wired)) catch e {
     fail Failure.bad_file("the chart wasn't printed in full: {e.unquoted()}")

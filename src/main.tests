@@ -67,7 +67,8 @@ test "the chart shows faulty contacts and unplugged cables" with scenarios {
 
     """
   with_description("{ward}\nfaulty S2..3\nunplugged G/1", () => {
-    expect run_command("in") == CommandResult { stdout: chart }
+    warning = "chanmap: warning: S has no average, as it has fewer than two working contacts\n"
+    expect run_command("in") == CommandResult { stdout: chart, stderr: warning }
   })
 }
 

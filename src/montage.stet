@@ -1,5 +1,5 @@
 // The recipes that subtract some channels from others, and their weights.
-import ./equipment { Neighbors }
+import ./equipment { Group, Neighbors, Polarity }
 import ./wiring { Wiring }
 
 // The indexes of channels whose signals are averaged. Many recipes may share one.
@@ -100,6 +100,58 @@ pub fn compare(wired: Wiring, pair: Neighbors) -> Recipe? {
     plus: alone(low),
     minus: alone(high),
   }
+}
+
+// For each group, a recipe that sets each working contact against the average of them all.
+pub fn averages(wired: Wiring, groups: [Group]) -> List<Recipe> {
+  claim every recipe in result { recipe.is_sound(wired) }
+
+  var recipes = List<Recipe>()
+  for group in groups { recipes.append(average(wired, group)) }
+  recipes
+}
+
+fn average(wired: Wiring, group: Group) -> List<Recipe> {
+  claim every recipe in result { recipe.is_sound(wired) }
+
+  if is_too_small(wired, group) { return [] }
+  everyone = Frozen.of(members(wired, group))
+  polarity = wired.equipment.polarity else Polarity.average_minus_contact
+  var recipes = List<Recipe>()
+  for channel in everyone {
+    contact = wired.channels[channel].contact() else panic("a group's member has a contact")
+    label = wired.equipment.label(contact)
+    recipes.push(match polarity {
+      :average_minus_contact => Recipe {
+        name: "avg({group.name})-{label}",
+        plus: everyone,
+        minus: alone(channel),
+      }
+      :contact_minus_average => Recipe {
+        name: "{label}-avg({group.name})",
+        plus: alone(channel),
+        minus: everyone,
+      }
+    })
+  }
+
+  recipes
+}
+
+// A contact that's alone would be compared with itself, and give a flat line.
+pub fn is_too_small(wired: Wiring, group: Group) -> Bool { members(wired, group).size < 2 }
+
+// The channels of the group's working contacts, in order.
+fn members(wired: Wiring, group: Group) -> List<Size> {
+  claim every index in result { index < wired.channels.size and wired.is_good(index) }
+
+  var found = List<Size>()
+  for index, channel in wired.channels {
+    contact = channel.contact() else continue
+    if group.has(contact) and not wired.equipment.is_faulty(contact) { found.push(index) }
+  }
+
+  found
 }
 
 fn alone(channel: Size) -> Side {

@@ -9,11 +9,14 @@ import ./plug_chart
 import ./tables
 import ./wiring { Wiring }
 
-table File   | file_name: Str {
-  plug_chart | "plug-chart.txt"
-  channels   | "channels.csv"
-  neighbors  | "neighbors.csv"
-  bipolar    | "weights-bipolar.csv"
+table File          | file_name: Str {
+  plug_chart        | "plug-chart.txt"
+  channels          | "channels.csv"
+  neighbors         | "neighbors.csv"
+  bipolar           | "weights-bipolar.csv"
+  common_average    | "weights-common-average.csv"
+  electrode_average | "weights-electrode-average.csv"
+  group_average     | "weights-group-average.csv"
 }
 
 // Why the folder that's already there can't be used.
@@ -49,10 +52,16 @@ fn obstacle(folder: Path, may_replace: Bool) -> Occupied? {
 }
 
 fn write(wired: Wiring, file: File, add: fn([u8]) fails error.Error) {
+  listed = wired.equipment
   match file {
     :plug_chart => add(plug_chart.text(wired))
     :channels => add(tables.channels(wired))
     :neighbors => add(tables.neighbors(wired))
     :bipolar => tables.write_weights(wired, montage.bipolar(wired), add)
+    :common_average =>
+      tables.write_weights(wired, montage.averages(wired, [listed.common_group()]), add)
+    :electrode_average =>
+      tables.write_weights(wired, montage.averages(wired, listed.electrode_groups()), add)
+    :group_average => tables.write_weights(wired, montage.averages(wired, listed.groups), add)
   }
 }
