@@ -4,6 +4,7 @@ import error
 import file_trees
 import io
 import system
+import ./electrode_diagram
 import ./montage
 import ./plug_chart
 import ./tables
@@ -17,6 +18,7 @@ table File          | file_name: Str {
   common_average    | "weights-common-average.csv"
   electrode_average | "weights-electrode-average.csv"
   group_average     | "weights-group-average.csv"
+  electrodes        | "electrodes.svg"
 }
 
 // Why the folder that's already there can't be used.
@@ -63,5 +65,6 @@ fn write(wired: Wiring, file: File, add: fn([u8]) fails error.Error) {
     :electrode_average =>
       tables.write_weights(wired, montage.averages(wired, listed.electrode_groups()), add)
     :group_average => tables.write_weights(wired, montage.averages(wired, listed.groups), add)
+    :electrodes => add(electrode_diagram.svg(wired))
   }
 }

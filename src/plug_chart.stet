@@ -28,10 +28,9 @@ pub fn text(wired: Wiring) -> Text {
 }
 
 fn row(wired: Wiring, block: Block) -> List<Text> {
-  socket = wired.channels[block.start].socket
   position: List<Text> = [
     wired.equipment.banks[block.bank].name,
-    range(socket, socket + block.size - 1),
+    sockets(wired, block),
     range(block.start + 1, block.start + block.size),
   ]
 
@@ -67,4 +66,17 @@ fn notes(listed: Equipment, cable: Cable) -> Text {
 // A dash would make G1-8 look like the name of a bipolar recipe.
 fn range(first: Int, last: Int) -> Text {
   if first == last { "{first}" } else { "{first}..{last}" }
+}
+
+// Where one cable goes, in a line. `cable` is the block's.
+pub fn summary(wired: Wiring, block: Block, cable: Size) -> Text {
+  listed = wired.equipment
+  name = listed.cable_label(wired.cables[cable])
+  noun = if block.size == 1 { "socket" } else { "sockets" }
+  "{name}: {contacts(listed, wired.cables[cable])} in bank {listed.banks[block.bank].name}, {noun} {sockets(wired, block)}"
+}
+
+fn sockets(wired: Wiring, block: Block) -> Text {
+  first = wired.channels[block.start].socket
+  range(first, first + block.size - 1)
 }
