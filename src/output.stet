@@ -4,6 +4,7 @@ import error
 import file_trees
 import io
 import system
+import ./bank_diagram
 import ./electrode_diagram
 import ./montage
 import ./plug_chart
@@ -19,6 +20,7 @@ table File          | file_name: Str {
   electrode_average | "weights-electrode-average.csv"
   group_average     | "weights-group-average.csv"
   electrodes        | "electrodes.svg"
+  banks             | "banks.svg"
 }
 
 // Why the folder that's already there can't be used.
@@ -66,5 +68,6 @@ fn write(wired: Wiring, file: File, add: fn([u8]) fails error.Error) {
       tables.write_weights(wired, montage.averages(wired, listed.electrode_groups()), add)
     :group_average => tables.write_weights(wired, montage.averages(wired, listed.groups), add)
     :electrodes => add(electrode_diagram.svg(wired))
+    :banks => add(bank_diagram.svg(wired))
   }
 }

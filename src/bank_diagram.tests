@@ -1,0 +1,19 @@
+import ./description
+
+// All the text that's drawn, in order.
+fn labels(picture: Str) -> Text {
+  picture.lines()
+    .filter(line => line.starts_with("<text"))
+    .map(line => (line.cut('>').1 else "").cut('<').0)
+    .join("|")
+}
+
+test "each socket shows its number, what's in it and its channel" {
+  text = "bank A sockets=1\nbank B sockets=4\nstrip S contacts=2 cables=3\nfaulty S2"
+  picture = svg(wiring.connect(description.parse(text)))
+  expect labels(picture).starts_with(
+    "Bank A|1 socket, from channel 1|1|empty|ch 1|"
+      + "Bank B|4 sockets, from channel 2|S/1|1|S1|ch 2|2|S2|ch 3|3|spare|ch 4|4|empty|ch 5|"
+  )
+  expect picture.count(faulty_red) == 1
+}
