@@ -1,0 +1,51 @@
+#!/bin/sh
+# Runs the built program, $PROGRAM, in an empty folder: the README's example, then a large amplifier.
+set -eu
+
+example="$(dirname "$0")/../examples/ward.txt"
+
+same() { [ "$1" = "$2" ] || { echo "expected '$2', but got '$1'"; exit 1; }; }
+
+# Checks that a weight table has this many recipes, that each adds up to zero, and that only good
+# channels have weight.
+check_weights() {
+  same "$(awk -F, '
+    NR == FNR { status[$1] = $3; next }
+    FNR > 1 {
+      sum = 0
+      for (i = 3; i <= NF; i++) { sum += $i; if ($i != 0 && status[i - 2] != "good") bad++ }
+      if (sum != 0) bad++
+      rows++
+    }
+    END { print rows + 0, bad + 0 }' "$1/channels.csv" "$1/weights-$2.csv")" "$3 0"
+}
+
+"$PROGRAM" "$example" --out maps > chart
+diff chart maps/plug-chart.txt
+same "$(ls maps | wc -l | tr -d ' ')" 9
+check_weights maps bipolar 83  # G has 42 pairs, F has 31, and the strips have 10.
+check_weights maps common-average 62
+check_weights maps electrode-average 62
+check_weights maps group-average 17
+
+# The same description gives the same bytes, and replacing them has to be asked for.
+cp -R maps first
+code=0
+"$PROGRAM" "$example" --out maps > /dev/null 2>&1 || code=$?
+same "$code" 2
+"$PROGRAM" "$example" --out maps/ --replace > /dev/null
+diff -r first maps
+
+# These cables fill all 1,024 sockets, and don't fit in the order they're listed.
+for name in A B C D E F G H I J K L M N O P; do
+  echo "bank $name sockets=64" >> banks
+  echo "strip S$name contacts=10" >> strips
+  echo "grid G$name rows=6 columns=9 first=top-left along=rows cables=18" >> grids
+  echo "faulty G${name}1" >> grids
+done
+cat banks strips grids > large.txt
+"$PROGRAM" large.txt --out large > /dev/null
+same "$(grep -c ',good,' large/channels.csv)" 1008
+same "$(cut -d, -f4,6 large/channels.csv | sed 1d | sort -u | wc -l | tr -d ' ')" 64
+check_weights large bipolar 1600
+check_weights large common-average 1008
