@@ -20,3 +20,25 @@
 5. A faulty contact gets no weight.
 6. Each recipe's weights add up to exactly zero.
 7. My output folder never holds a mix of two runs' files, and nothing else of mine is overwritten.
+
+## Other rules
+
+- Cables are taken in the order they're listed, and each goes in the first bank that has room. If
+  that fails, any of them may move to make a fit. So adding an electrode at the end moves no other
+  cable unless room is tight, while unplugging a cable can move later ones.
+- Within a bank, cables follow each other from socket 1, in the order they're listed. One
+  electrode's cables may be in different banks.
+- Cables take an electrode's contacts in number order. Only the last may have spare pins, which take
+  up sockets.
+- The same description always gives the same files.
+- Diagonal contacts aren't neighbors, and no pair bridges a faulty or unplugged contact.
+- An average includes the contact that's set against it. A contact that a group lists twice counts
+  once.
+- An average with fewer than two working contacts has no recipes. For an electrode or a named group,
+  that prints a warning. A weight table with no recipes has just its header.
+- A name starts with a letter, and has only ASCII letters, digits, `_` and `'`. An electrode's can't
+  end in a digit. Two banks, or two electrodes or groups, can't have names that differ only in case.
+- An electrode is listed before any line that names it. Only the first mistake is reported.
+- A count is at most 2,147,483,647, which is only so that the arithmetic can't overflow.
+- `--out` takes a new or empty folder whose parent exists, and not `.` or a link. With `--replace`,
+  it also takes a folder that has only this program's file names in it, and not the description.
