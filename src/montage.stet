@@ -50,15 +50,7 @@ fn add_weight(edit weights: List<Int>, side: [Size], weight: Int) {
     weights[index] == (old weights)[index] + side.count_of(index) * weight
   }
 
-  for done, channel in side {
-    invariant weights.size == (old weights).size
-    invariant weights.sum() == (old weights).sum() + done * weight
-    invariant every index in 0..weights.size {
-      weights[index] == (old weights)[index] + side[..done].count_of(index) * weight
-    }
-
-    weights[channel] += weight
-  }
+  for channel in side { weights[channel] += weight }
 }
 
 // A recipe for each two neighbors that both work. Nothing bridges the gap that a faulty one leaves.

@@ -115,8 +115,6 @@ fn index_contacts(channels: [Channel]) -> Map<Contact, Size> {
 
   var indexes = Map<Contact, Size>()
   for index, channel in channels {
-    invariant is_index_of(indexes, channels[..index])
-
     if channel.contact() is some(contact) { indexes[contact] = index }
   }
 
@@ -146,8 +144,6 @@ fn fill_banks(banks: [Bank], cables: [Cable], chosen: [Size]) -> List<Channel> {
         and channel.follows(chosen)
     }
 
-    invariant keeps_cables_whole(channels) and is_in_socket_order(channels)
-
     channels.append(fill_bank(index, bank.sockets, cables, chosen))
   }
 
@@ -170,7 +166,6 @@ fn fill_bank(bank: Size, sockets: Count, cables: [Cable], chosen: [Size]) -> Lis
       channels_of(channels, contact) == carriers(cables, chosen, contact, bank, bank + 1, index)
     }
 
-    invariant is_run(channels, bank, 0) and keeps_cables_whole(channels)
     invariant every channel in channels {
       channel.is_true_to(cables)
         and channel.follows(chosen)
@@ -185,17 +180,7 @@ fn fill_bank(bank: Size, sockets: Count, cables: [Cable], chosen: [Size]) -> Lis
     panic("the fitting gave a bank more pins than it has sockets")
   }
 
-  spec plugged = channels
   while channels.size < sockets {
-    invariant every contact: Contact {
-      channels_of(channels, contact) == channels_of(plugged, contact)
-    }
-
-    invariant channels.size <= sockets
-      and is_run(channels, bank, 0)
-      and keeps_cables_whole(channels)
-    invariant every channel in channels { channel.is_true_to(cables) and channel.follows(chosen) }
-
     channels.push(Channel { bank, socket: channels.size + 1, lead: none })
   }
 

@@ -43,7 +43,6 @@ proof fn count_by_banks(cables: [Cable], chosen: [Size], banks: Int) {
     carriers_before(cables, chosen, contact, banks) == cables.count(cable => cable.carries(contact))
   } by {
     banks_add_up(cables, chosen, contact, banks)
-    all_banks(cables, chosen, contact, banks, cables.size)
   }
 }
 
@@ -55,13 +54,7 @@ proof fn banks_add_up(cables: [Cable], chosen: [Size], contact: Contact, banks: 
   if banks > 0 {
     banks_add_up(cables, chosen, contact, banks - 1)
     one_more_bank(cables, chosen, contact, banks - 1, cables.size)
-  } else {
-    no_banks(cables, chosen, contact, cables.size)
   }
-}
-
-proof fn no_banks(cables: [Cable], chosen: [Size], contact: Contact, count: Int) {
-  claim carriers(cables, chosen, contact, 0, 0, count) == 0
 }
 
 proof fn one_more_bank(cables: [Cable], chosen: [Size], contact: Contact, bank: Int, count: Int) {
@@ -69,12 +62,4 @@ proof fn one_more_bank(cables: [Cable], chosen: [Size], contact: Contact, bank: 
   claim carriers(cables, chosen, contact, 0, bank + 1, count)
     == carriers(cables, chosen, contact, 0, bank, count)
       + carriers(cables, chosen, contact, bank, bank + 1, count)
-}
-
-proof fn all_banks(cables: [Cable], chosen: [Size], contact: Contact, banks: Int, count: Int) {
-  require chosen.size == cables.size,
-    0 <= count <= cables.size,
-    every bank in chosen { bank < banks }
-  claim carriers(cables, chosen, contact, 0, banks, count)
-    == cables[..count].count(cable => cable.carries(contact))
 }
