@@ -1,93 +1,11 @@
-// Checks the files against a plain model of the spec, which shares no code with the program.
+// Checks the files against the plain model in model.tests.
 import csv
-import random
 import ./description
+import ./model { Disc, Team, Ward }
 
-// All that the model knows about a contact.
-data Disc {
-  label: Text,
-  electrode: Text,
-  row: Int,
-  column: Int,
-  cable: Text,
-  pin: Int,
-  is_plugged: Bool,
-  is_faulty: Bool,
-  is_in_group: Bool,
-}
-
-// A description, and the contacts that it should mean.
-data Ward { text: Text = "", discs: List<Disc> = [] }
-
-fn Disc.works(self) -> Bool { @is_plugged and not @is_faulty }
-
-fn count_up(count: Int, is_backward: Bool) -> List<Int> {
-  List.filled_by(count, at => if is_backward { count - at } else { at + 1 })
-}
-
-// Adds a random strip or grid, whose contacts it numbers by walking over them.
-fn Ward.add_electrode(edit self, name: Str, edit rng: random.Rng) {
-  is_strip = rng.below(3) == 0
-  rows = if is_strip { 1 } else { 1 + rng.below(4) }
-  columns = 1 + rng.below(4)
-  side = if rng.below(2) == 0 { "left" } else { "right" }
-  end = if rng.below(2) == 0 { "top" } else { "bottom" }
-  along = if is_strip or rng.below(2) == 0 { "rows" } else { "columns" }
-  snake = if rng.below(2) == 0 { "yes" } else { "no" }
-  pins = 1 + rng.below(6)
-  @text += if is_strip {
-    "strip {name} contacts={columns} first={side} cables={pins}\n"
-  } else {
-    "grid {name} rows={rows} columns={columns} first={end}-{side} along={along} snake={snake} cables={pins}\n"
-  }
-
-  down = count_up(rows, end == "bottom")
-  across = count_up(columns, side == "right")
-  var steps = if along == "rows" { copy across } else { copy down }
-  var number = 0, cable = 0, pin = pins, is_plugged = true
-  for line in if along == "rows" { down } else { across } {
-    for step in steps {
-      if pin == pins {
-        cable += 1
-        pin = 0
-        is_plugged = rng.below(6) > 0
-        if not is_plugged { @text += "unplugged {name}/{cable}\n" }
-      }
-
-      number += 1
-      pin += 1
-      (row, column) = if along == "rows" { (line, step) } else { (step, line) }
-      is_faulty = rng.below(5) == 0
-      if is_faulty { @text += "faulty {name}{number}\n" }
-      @discs.push(Disc {
-        label: "{name}{number}",
-        electrode: name,
-        row,
-        column,
-        cable: "{name}/{cable}",
-        pin,
-        is_plugged,
-        is_faulty,
-        is_in_group: @discs.is_empty() or rng.below(2) == 0,
-      })
-    }
-
-    if snake == "yes" { steps.reverse() }
-  }
-}
-
-fn random_ward(seed: u64) -> Ward {
-  var rng = random.new(seed), ward = Ward {}
-  for name in ["G", "GG", "H'"][..1 + rng.below(3)] { ward.add_electrode(name, edit rng) }
-  members = ward.discs.filter(disc => disc.is_in_group).map(disc => disc.label[..]).join(" ")
-  ward.text += "group Some {members}\n"
-
-  // No cable has over 6 pins, so each bank takes at least 6 of the 60 that there can be.
-  for bank in 0..10 { ward.text += "bank B{bank} sockets={11 + rng.below(4)}\n" }
-  ward
-}
-
-fn contents(wired: Wiring, file: File) -> Text {
+// Files are looked up by name, since that's how a user tells them apart.
+fn contents(wired: Wiring, name: Str) -> Text {
+  file = File.all.first_where(each => each.file_name == name) else panic("there's no such file")
   var bytes = List<u8>()
   write(wired, file, piece => bytes.extend(piece))
   bytes.into_text() else panic("the file isn't UTF-8")
@@ -145,47 +63,47 @@ fn read_recipes(text: Str, channels: [ChannelRow]) -> List<Text> {
   recipes.sorted()
 }
 
-fn model_bipolar(discs: [Disc]) -> List<Text> {
+fn model_bipolar(ward: Ward) -> List<Text> {
+  ward.touching()
+    .filter(((a, b)) => a.works() and b.works())
+    .map(((a, b)) => recipe_text("{a.label}-{b.label}", 1, [(a.label, 1), (b.label, -1)]))
+    .sorted()
+}
+
+fn model_averages(ward: Ward, teams: [Team]) -> List<Text> {
   var recipes = List<Text>()
-  for index, a in discs {
-    for b in discs[index + 1..] {
-      touches =
-        a.electrode == b.electrode and (a.row - b.row).abs() + (a.column - b.column).abs() == 1
-      if touches and a.works() and b.works() {
-        recipes.push(recipe_text("{a.label}-{b.label}", 1, [(a.label, 1), (b.label, -1)]))
+  for team in teams {
+    group = ward.working(team)
+    if group.size < 2 { continue }
+    for disc in group {
+      (name, sign) = if ward.is_contact_first {
+        ("{disc.label}-avg({team.name})", -1)
+      } else {
+        ("avg({team.name})-{disc.label}", 1)
       }
+
+      weights = group.map(
+        other => (copy other.label, sign * if other == disc { 1 - group.size } else { 1 })
+      )
+      recipes.push(recipe_text(name, group.size, weights))
     }
   }
 
   recipes.sorted()
 }
 
-// `group_of` names the group that a contact is in, if any.
-fn model_averages(discs: [Disc], group_of: fn(Disc) -> Text?) -> List<Text> {
-  var recipes = List<Text>()
-  for disc in discs {
-    name = group_of(disc) else continue
-    group = discs.filter(other => other.works() and group_of(other) == name)
-    if not disc.works() or group.size < 2 { continue }
-    weights = group.map(other => (copy other.label, if other == disc { 1 - group.size } else { 1 }))
-    recipes.push(recipe_text("avg({name})-{disc.label}", group.size, weights))
-  }
-
-  recipes.sorted()
-}
-
 test "the tables agree with a plain model" (seed: u64) {
-  ward = random_ward(seed)
+  ward = model.random_ward(seed)
   wired = wiring.connect(description.parse(ward.text))
-  channels = csv.decode<ChannelRow>(contents(wired, :channels), ',')
+  channels = csv.decode<ChannelRow>(contents(wired, "channels.csv"), ',')
   expect_channels(ward, channels)
-  expect read_recipes(contents(wired, :bipolar), channels) == model_bipolar(ward.discs)
-  expect read_recipes(contents(wired, :common_average), channels)
-    == model_averages(ward.discs, _ => "all")
-  expect read_recipes(contents(wired, :electrode_average), channels)
-    == model_averages(ward.discs, disc => disc.electrode)
-  expect read_recipes(contents(wired, :group_average), channels)
-    == model_averages(ward.discs, disc => if disc.is_in_group { "Some" } else { none })
+  expect read_recipes(contents(wired, "weights-bipolar.csv"), channels) == model_bipolar(ward)
+  expect read_recipes(contents(wired, "weights-common-average.csv"), channels)
+    == model_averages(ward, [ward.common_team()])
+  expect read_recipes(contents(wired, "weights-electrode-average.csv"), channels)
+    == model_averages(ward, ward.electrode_teams())
+  expect read_recipes(contents(wired, "weights-group-average.csv"), channels)
+    == model_averages(ward, ward.groups)
 }
 
 const example: [u8] = embed "../examples/ward.txt"
@@ -197,5 +115,5 @@ test "a damaged description is refused or used, and never crashes" (position: u1
   if byte is some(replacement) { input[index] = replacement } else { input.truncate(index) }
   listed = description.parse(input.utf8_lossy()) catch _ { return }
   wired = wiring.connect(listed) catch _ { return }
-  for file in File.all { expect contents(wired, file).ends_with("\n") }
+  for file in File.all { expect contents(wired, file.file_name).ends_with("\n") }
 }
