@@ -15,13 +15,20 @@ pub data Disc {
   is_faulty: Bool = false,
 }
 
+// A cable, which carries its electrode's contacts from `first` to `last`.
+pub data Cord { name: Text, electrode: Text, pins: Int, first: Int, last: Int, is_plugged: Bool }
+
+pub data Rack { name: Text, sockets: Int }
+
 // Contacts that are averaged together, by their labels.
 pub data Team { name: Text, labels: List<Text> }
 
 // A description, and the equipment that it should mean.
 pub data Ward {
   text: Text = "",
+  banks: List<Rack> = [],
   electrodes: List<Text> = [],
+  cables: List<Cord> = [],
   discs: List<Disc> = [],
   groups: List<Team> = [],
   is_contact_first: Bool = false,
@@ -51,9 +58,33 @@ pub fn random_ward(seed: u64) -> Ward {
     ward.text += "polarity average-minus-contact\n"
   }
 
-  // No cable has over 16 pins, and there are at most 63 in all, so these banks have room to spare.
-  for bank in 0..10 { ward.text += "bank B{bank} sockets={16 + rng.below(4)}\n" }
+  // Small wards mostly fit in order by chance, so those get a second draw.
+  ward.banks = random_banks(ward.pins(), edit rng)
+  if ward.banks_in_order() is not none { ward.banks = random_banks(ward.pins(), edit rng) }
+  for bank in ward.banks { ward.text += "bank {bank.name} sockets={bank.sockets}\n" }
   ward
+}
+
+fn random_banks(cables: [Int], edit rng: random.Rng) -> List<Rack> {
+  sizes = random_bank_sizes(cables, edit rng)
+  List.filled_by(sizes.size, index => Rack { name: "B{index}", sockets: sizes[index] })
+}
+
+// Most of these are cut to fit some way of dealing out the cables, whatever their listed
+// order. Some then have a socket moved, after which there may be no fit.
+fn random_bank_sizes(cables: [Int], edit rng: random.Rng) -> List<Int> {
+  style = rng.below(6)
+  if style == 0 { return List.filled_by(10, _ => 11 + rng.below(9)) }
+  var banks = List.filled(2 + rng.below(3), 0)
+  for pins in cables { banks[rng.below(banks.size)] += pins }
+  if style == 1 { banks[rng.below(banks.size)] += 1 }
+  if style == 2 {
+    banks[rng.below(banks.size)] -= 1
+    banks[rng.below(banks.size)] += rng.below(2)
+  }
+
+  banks.retain(sockets => sockets > 0)
+  if banks.is_empty() { [1] } else { banks }
 }
 
 fn count_up(count: Int, is_backward: Bool) -> List<Int> {
@@ -119,7 +150,9 @@ fn Ward.add_cables(edit self, electrode: Str, edit discs: List<Disc>, edit rng: 
     name = "{electrode}/{index + 1}"
     is_plugged = rng.below(6) > 0
     if not is_plugged { @text += "unplugged {name}\n" }
-    for pin in 1..=min(pins, discs.size - done) {
+    last = min(done + pins, discs.size)
+    @cables.push(Cord { name, electrode, pins, first: done + 1, last, is_plugged })
+    for pin in 1..=last - done {
       edit disc = discs[done]
       disc.cable = name
       disc.pin = pin
@@ -179,4 +212,80 @@ pub fn Ward.touching(self) -> List<(Disc, Disc)> {
   }
 
   pairs
+}
+
+pub fn Ward.plugged(self) -> List<Cord> { @cables.filter(cable => cable.is_plugged) }
+
+fn Ward.pins(self) -> List<Int> { @plugged().map(cable => cable.pins) }
+
+// The bank of each plugged cable, if each can go in the first one that has room.
+pub fn Ward.banks_in_order(self) -> List<Text>? {
+  var room = copy @banks, chosen = List<Text>()
+  for pins in @pins() {
+    edit bank = try room.first_where(each => each.sockets >= pins)
+    bank.sockets -= pins
+    chosen.push(bank.name)
+  }
+
+  chosen
+}
+
+// Follows every amount of room that the banks could have left after each cable.
+pub fn Ward.can_fit(self) -> Bool {
+  if @banks_in_order() is not none { return true }
+  var rooms = Set.of([@banks.map(bank => bank.sockets)])
+  for pins in @pins() {
+    var next = Set<List<Int>>()
+    for room in rooms {
+      for bank in 0..room.size {
+        var left = copy room
+        left[bank] -= pins
+        if left[bank] >= 0 { _ = next.add(left.sorted()) }
+      }
+    }
+
+    rooms = next
+  }
+
+  not rooms.is_empty()
+}
+
+// One socket, and what's in it. `pin` is 0 if it's empty.
+pub data Seat { channel: Int, bank: Text, socket: Int, cable: Cord?, pin: Int, disc: Disc? }
+
+// Every socket, given the bank of each plugged cable. Any choice that fits will do, unless the
+// cables fit in order.
+pub fn Ward.seats(self, chosen: [Text]) -> List<Seat> {
+  if @banks_in_order() is some(in_order) { expect chosen == in_order }
+  var seats = List<Seat>()
+  for bank in @banks {
+    var held = List<(Cord?, Int)>()
+    for index, cable in @plugged() {
+      if chosen[index] != bank.name { continue }
+      for pin in 1..=cable.pins { held.push((cable, pin)) }
+    }
+
+    expect held.size <= bank.sockets
+    held.grow_to(bank.sockets, (none, 0))
+    for at, (cable, pin) in held {
+      disc = @discs.first_where(each => each.cable == cable?.name and each.pin == pin)
+      seats.push(Seat {
+        channel: seats.size + 1,
+        bank: bank.name,
+        socket: at + 1,
+        cable,
+        pin,
+        disc,
+      })
+    }
+  }
+
+  seats
+}
+
+test "the random descriptions often need their cables rearranged, and sometimes can't fit" {
+  wards = List.filled_by(200, seed => random_ward(u64(seed)))
+  expect wards.count(ward => ward.banks_in_order() is not none) > 50
+  expect wards.count(ward => ward.banks_in_order() is none and ward.can_fit()) > 40
+  expect wards.count(ward => not ward.can_fit()) > 10
 }

@@ -1,7 +1,7 @@
 // Checks the files against the plain model in model.tests.
 import csv
 import ./description
-import ./model { Disc, Team, Ward }
+import ./model { Seat, Team, Ward }
 
 // Files are looked up by name, since that's how a user tells them apart.
 fn contents(wired: Wiring, name: Str) -> Text {
@@ -9,6 +9,11 @@ fn contents(wired: Wiring, name: Str) -> Text {
   var bytes = List<u8>()
   write(wired, file, piece => bytes.extend(piece))
   bytes.into_text() else panic("the file isn't UTF-8")
+}
+
+// The lines below a table's header.
+fn body(wired: Wiring, name: Str) -> List<Text> {
+  contents(wired, name).lines()[1..].map(line => "{line}")
 }
 
 fn number(cell: Str) -> Int { cell.to_int() else panic("expected a number") }
@@ -42,6 +47,20 @@ fn expect_channels(ward: Ward, table: [ChannelRow]) {
       expect other.bank == row.bank and other.pin == disc.pin + other.socket - row.socket
     }
   }
+}
+
+fn model_channels(seats: [Seat]) -> List<Text> {
+  seats.map(seat => {
+    lead = if seat.cable is some(cable) { "{cable.name},{seat.pin}" } else { "," }
+    socket = "{seat.bank},{seat.socket},{lead}"
+    if seat.disc is some(disc) {
+      status = if disc.is_faulty { "faulty" } else { "good" }
+      "{seat.channel},{disc.label},{status},{socket},{disc.electrode},{disc.number},{disc.row},{disc.column}"
+    } else {
+      status = if seat.cable is none { "empty" } else { "spare" }
+      "{seat.channel},unused.{seat.channel},{status},{socket},,,,"
+    }
+  })
 }
 
 // A recipe in words, with its weights that aren't zero in the order of their labels.
@@ -92,11 +111,37 @@ fn model_averages(ward: Ward, teams: [Team]) -> List<Text> {
   recipes.sorted()
 }
 
-test "the tables agree with a plain model" (seed: u64) {
+// A random description, as the model and the program each understand it.
+data Trial { ward: Ward, wired: Wiring, channels: List<ChannelRow>, seats: List<Seat> }
+
+// Returns none if the cables are refused, as they must be exactly when there's no fit. The model
+// takes only the choice of banks from the program, and from the table that the user gets.
+fn trial(seed: u64) -> Trial? {
   ward = model.random_ward(seed)
-  wired = wiring.connect(description.parse(ward.text))
+  listed = description.parse(ward.text)
+  wired = wiring.connect(listed) catch _ {
+    expect not ward.can_fit()
+    return none
+  }
+
   channels = csv.decode<ChannelRow>(contents(wired, "channels.csv"), ',')
+  chosen: List<Text> = ward.plugged().map(cable => {
+    row = channels.first_where(each => each.cable == cable.name) else panic("a cable is missing")
+    copy row.bank
+  })
+
+  seats = ward.seats(chosen)
+  Trial { ward, wired, channels, seats }
+}
+
+test "the channel table agrees with the model" (seed: u64) {
+  Trial { ward, wired, channels, seats } = trial(seed) else return
   expect_channels(ward, channels)
+  expect body(wired, "channels.csv") == model_channels(seats)
+}
+
+test "the weight tables agree with the model" (seed: u64) {
+  Trial { ward, wired, channels, .. } = trial(seed) else return
   expect read_recipes(contents(wired, "weights-bipolar.csv"), channels) == model_bipolar(ward)
   expect read_recipes(contents(wired, "weights-common-average.csv"), channels)
     == model_averages(ward, [ward.common_team()])
