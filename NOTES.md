@@ -32,6 +32,8 @@
   up sockets.
 - The same description always gives the same files.
 - Diagonal contacts aren't neighbors, and no pair bridges a faulty or unplugged contact.
+- In neighbors.csv, a pair with a faulty contact is `faulty`, even if one of the two is unplugged.
+  The plug chart names only the faulty contacts of cables that are plugged in.
 - An average includes the contact that's set against it. A contact that a group lists twice counts
   once.
 - An average with fewer than two working contacts has no recipes. For an electrode or a named group,

@@ -2,6 +2,7 @@
 import server/scenarios {
   CommandResult, check_all_or_nothing, check_concurrent, read_file, run_command, write_file,
 }
+import ./model
 
 const ward = """
   bank A sockets=8
@@ -36,6 +37,8 @@ test "prints the plug chart" with scenarios {
 test "a mistake is reported with its file and line" with scenarios {
   with_description("{ward}\nstrip T", () => {
     expect run_command("in") == refusal(1, "in:5: contacts= is missing")
+    write_file("in", "")
+    expect run_command("in") == refusal(1, "in: it lists no bank")
   })
 }
 
@@ -43,6 +46,18 @@ test "cables that don't fit are refused" with scenarios {
   with_description("{ward}\nstrip T contacts=7", () => {
     expect run_command("in")
       == refusal(1, "in: the cables need 17 sockets, but the banks have only 16")
+  })
+}
+
+test "a refusal says which cable is too large, or that one would be split" with scenarios {
+  with_description("bank A sockets=8\nbank B sockets=7\nstrip S contacts=11 cables=2,9", () => {
+    expect run_command("in")
+      == refusal(1, "in: cable S/2 has 9 pins, but no bank has more than 8 sockets")
+    write_file("in", "bank A sockets=8\nbank B sockets=8\nstrip S contacts=15 cables=5")
+    expect run_command("in") == refusal(
+      1,
+      "in: the cables need 15 of the 16 sockets, but can't all fit unless one is split between banks",
+    )
   })
 }
 
@@ -67,8 +82,42 @@ test "the chart shows faulty contacts and unplugged cables" with scenarios {
 
     """
   with_description("{ward}\nfaulty S2..3\nunplugged G/1", () => {
-    warning = "chanmap: warning: S has no average, as it has fewer than two working contacts\n"
-    expect run_command("in") == CommandResult { stdout: chart, stderr: warning }
+    expect run_command("in") == CommandResult { stdout: chart, stderr: warning("S") }
+  })
+}
+
+test "the chart names a faulty contact on a cable's first or last pin" with scenarios {
+  with_description("{ward}\nfaulty G1 G3..4", () => {
+    chart = run_command("in").stdout
+    expect chart.contains("G1..3     faulty: G1 G3\n") and chart.contains("G4..6     faulty: G4\n")
+  })
+}
+
+fn warning(name: Str) -> Text {
+  "chanmap: warning: {name} has no average, as it has fewer than two working contacts\n"
+}
+
+test "each named group with fewer than two working contacts gets a warning" with scenarios {
+  groups = "group One G1 G1\ngroup Two G1 S1\ngroup Hurt G1..2\ngroup Off G3..6\ngroup Nil G2"
+  with_description("{ward}\nfaulty G2\nunplugged G/2\n{groups}", () => {
+    outcome = run_command("in")
+    expect outcome.exit_code == 0
+    expect outcome.stderr == warning("One") + warning("Hurt") + warning("Off") + warning("Nil")
+  })
+}
+
+test "the warnings and refusals agree with the model" (seed: u64) with scenarios {
+  drawn = model.random_ward(seed)
+  with_description(drawn.text, () => {
+    outcome = run_command("in")
+    if drawn.can_fit() {
+      small = (drawn.electrode_teams() + drawn.groups).filter(team => drawn.working(team).size < 2)
+      expect outcome.exit_code == 0
+      expect outcome.stderr == small.map(team => warning(team.name)).join("")
+    } else {
+      expect outcome.exit_code == 1 and outcome.stdout == ""
+      expect outcome.stderr.starts_with("chanmap: in: ")
+    }
   })
 }
 

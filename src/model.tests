@@ -250,6 +250,13 @@ pub fn Ward.can_fit(self) -> Bool {
   not rooms.is_empty()
 }
 
+// Numbers as they're printed, such as 5 or 5..8.
+pub fn span(first: Int, last: Int) -> Text {
+  if first == last { "{first}" } else { "{first}..{last}" }
+}
+
+pub fn Cord.contacts(self) -> Text { "{@electrode}{span(@first, @last)}" }
+
 // One socket, and what's in it. `pin` is 0 if it's empty.
 pub data Seat { channel: Int, bank: Text, socket: Int, cable: Cord?, pin: Int, disc: Disc? }
 

@@ -1,7 +1,7 @@
 // Checks the files against the plain model in model.tests.
 import csv
 import ./description
-import ./model { Seat, Team, Ward }
+import ./model { Disc, Seat, Team, Ward, span }
 
 // Files are looked up by name, since that's how a user tells them apart.
 fn contents(wired: Wiring, name: Str) -> Text {
@@ -149,6 +149,59 @@ test "the weight tables agree with the model" (seed: u64) {
     == model_averages(ward, ward.electrode_teams())
   expect read_recipes(contents(wired, "weights-group-average.csv"), channels)
     == model_averages(ward, ward.groups)
+}
+
+// Empty if the contact has no channel.
+fn channel_of(disc: Disc, seats: [Seat]) -> Text {
+  if seats.first_where(each => each.disc == disc) is some(seat) { "{seat.channel}" } else { "" }
+}
+
+test "the neighbor table agrees with the model" (seed: u64) {
+  Trial { ward, wired, seats, .. } = trial(seed) else return
+  rows = ward.touching().map(((a, b)) => {
+    along = if a.row == b.row { "row" } else { "column" }
+    outcome: Text = if a.works() and b.works() {
+      "compared,{a.label}-{b.label}"
+    } else if a.is_faulty or b.is_faulty {
+      "faulty,"
+    } else {
+      "unplugged,"
+    }
+
+    "{a.label},{b.label},{channel_of(a, seats)},{channel_of(b, seats)},{along},{outcome}"
+  })
+
+  expect body(wired, "neighbors.csv").sorted() == rows.sorted()
+}
+
+// The chart's line for the sockets that one cable takes, or for a bank's empty ones.
+fn chart_line(run: [Seat]) -> Text {
+  first = run[0]
+  last = run[run.size - 1]
+  position = "{first.bank} {span(first.socket, last.socket)} {span(first.channel, last.channel)}"
+  cable = first.cable else return "{position} (empty)"
+  faulty = run.filter_map(seat => seat.disc).filter(disc => disc.is_faulty)
+  spare = run.count(seat => seat.disc is none)
+  var notes = List<Text>()
+  if not faulty.is_empty() {
+    notes.push(" faulty: {faulty.map(disc => disc.label[..]).join(" ")}")
+  }
+
+  if spare == 1 { notes.push(" 1 spare pin at the end") }
+  if spare > 1 { notes.push(" {spare} spare pins at the end") }
+  "{position} {cable.name} {cable.contacts()}{notes.join(";")}"
+}
+
+test "the plug chart agrees with the model" (seed: u64) {
+  Trial { ward, wired, seats, .. } = trial(seed) else return
+  plugged = seats.chunks_by(seat => (copy seat.bank, seat.cable)).map(run => chart_line(run))
+  unplugged = ward.cables
+    .filter(cable => not cable.is_plugged)
+    .map(cable => "- - - {cable.name} {cable.contacts()} leave unplugged")
+
+  // main.tests has whole charts, with their spacing.
+  lines = body(wired, "plug-chart.txt").filter(line => not line.is_blank())
+  expect lines.map(line => line.words().list().join(" ")) == plugged + unplugged
 }
 
 const example: [u8] = embed "../examples/ward.txt"

@@ -43,6 +43,18 @@ test "the neighbor table says why a pair isn't compared" {
     """
 }
 
+test "a pair is faulty if either contact is, even if one is also unplugged" {
+  wired = wire("bank A sockets=6\nstrip S contacts=5 cables=1\nfaulty S1 S3\nunplugged S/3 S/4")
+  expect neighbors(wired) == """
+    first,second,first_channel,second_channel,along,status,recipe
+    S1,S2,1,2,row,faulty,
+    S2,S3,2,,row,faulty,
+    S3,S4,,,row,faulty,
+    S4,S5,,3,row,unplugged,
+
+    """
+}
+
 test "a weight table has a column for every channel" {
   wired = wire("bank A sockets=3\nbank B sockets=2\nstrip S contacts=4 cables=2\nfaulty S1")
   var table = List<u8>()
