@@ -25,3 +25,20 @@ test "a faulty contact is red, and no line leads to it" {
   picture = draw("strip S contacts=4\nfaulty S2")
   expect picture.count(faulty_red) == 1 and picture.count("<line") == 1
 }
+
+test "a heading says how the electrode is numbered" {
+  picture = draw("""
+    strip S contacts=1
+    strip T contacts=2 first=right
+    grid G rows=1 columns=3 first=bottom-right along=columns snake=yes
+    grid H rows=2 columns=1 first=top-left along=rows
+    """)
+
+  headings = picture.lines().filter(line => line.starts_with("<text x='0' y='34'"))
+  expect headings.map(line => text_at(line, 0, 34)) == [
+    "strip of 1, from the left",
+    "strip of 2, from the right",
+    "1 × 3 grid, snaking along columns from the bottom-right",
+    "2 × 1 grid, numbered along rows from the top-left",
+  ]
+}

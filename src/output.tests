@@ -4,7 +4,7 @@ import ./description
 import ./model { Disc, Seat, Team, Ward, span }
 
 // Files are looked up by name, since that's how a user tells them apart.
-fn contents(wired: Wiring, name: Str) -> Text {
+pub fn contents(wired: Wiring, name: Str) -> Text {
   file = File.all.first_where(each => each.file_name == name) else panic("there's no such file")
   var bytes = List<u8>()
   write(wired, file, piece => bytes.extend(piece))
@@ -18,7 +18,7 @@ fn body(wired: Wiring, name: Str) -> List<Text> {
 
 fn number(cell: Str) -> Int { cell.to_int() else panic("expected a number") }
 
-data ChannelRow {
+pub data ChannelRow {
   channel: Int,
   label: Text,
   status: Text,
@@ -112,11 +112,11 @@ fn model_averages(ward: Ward, teams: [Team]) -> List<Text> {
 }
 
 // A random description, as the model and the program each understand it.
-data Trial { ward: Ward, wired: Wiring, channels: List<ChannelRow>, seats: List<Seat> }
+pub data Trial { ward: Ward, wired: Wiring, channels: List<ChannelRow>, seats: List<Seat> }
 
 // Returns none if the cables are refused, as they must be exactly when there's no fit. The model
 // takes only the choice of banks from the program, and from the table that the user gets.
-fn trial(seed: u64) -> Trial? {
+pub fn trial(seed: u64) -> Trial? {
   ward = model.random_ward(seed)
   listed = description.parse(ward.text)
   wired = wiring.connect(listed) catch _ {
