@@ -58,6 +58,22 @@ test "a tight fit is found exactly when trying everything finds one" {
   expect rearranged > 300 and fits < 3000
 }
 
+// These are too large to try everything, and make the search back out of banks that it has filled.
+test "cables that were cut from the banks' own sizes are always fitted" {
+  var rng = random.new(2)
+  for _ in 0..1000 {
+    var cables = List<Count>(), banks = List<Count>()
+    for _ in 0..3 + rng.below(5) {
+      load: List<Count> = List.filled_by(2 + rng.below(3), _ => 3 + rng.below(18))
+      banks.push(load.sum() + rng.below(4) / 3)
+      cables.append(load)
+    }
+
+    rng.shuffle(edit cables)
+    expect_fit(cables, banks)
+  }
+}
+
 test "large amplifiers are settled without trying everything" {
   var even = List<Count>()
   for index in 0..100 { even.push(4 + index % 7 * 2) }
