@@ -44,3 +44,4 @@
 - A count is at most 2,147,483,647, which is only so that the arithmetic can't overflow.
 - `--out` takes a new or empty folder whose parent exists, and not `.` or a link. With `--replace`,
   it also takes a folder that has only this program's file names in it, and not the description.
+  It looks before it writes the files, and again before it puts them in place.

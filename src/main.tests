@@ -1,6 +1,8 @@
 // These tests run the real main on a simulated machine.
+import sim
 import server/scenarios {
-  CommandResult, check_all_or_nothing, check_concurrent, read_file, run_command, write_file,
+  CommandResult, check_all_or_nothing, check_concurrent, main_host, read_file, run_command,
+  write_file,
 }
 import ./model
 
@@ -173,5 +175,38 @@ test "two runs at once act as if one ran after the other" with scenarios {
   with_description(ward, () => {
     write_file("other", "{ward}\nunplugged G/1")
     check_concurrent("in --out maps --replace", "other --out maps --replace", busy: ["busy"])
+  })
+}
+
+// Whether a run has begun the last of its files, in the hidden folder where it builds them.
+fn has_reached_last_file() -> Bool {
+  main_host().edit_disk(
+    disk => disk.files.any(
+      (path, _) => path.contains(".partial-tree") and path.ends_with("/banks.svg")
+    )
+  )
+}
+
+test "a file that arrives while the tables are being written isn't lost" with scenarios {
+  with_description(ward, () => {
+    first = run_command("in --out maps")
+    write_file("in", "{ward}\nfaulty G1")
+    operation = each(1..=70)
+    (outcome, was_too_late) = sim.pause_at_file_operation(
+      operation,
+      1m,
+      () => run_command("in --out maps --replace"),
+      _ => {
+        write_file("maps/night1.edf", "recording")
+        has_reached_last_file()
+      },
+    )
+
+    if operation == 70 { expect was_too_late == true }  // So no earlier moment was left out.
+    if was_too_late == true { return }
+    expect outcome
+      == refusal(2, "maps holds night1.edf; choose a folder that's only for the output")
+    expect read_file("maps/night1.edf") == "recording"
+    expect read_file("maps/plug-chart.txt") == first.stdout
   })
 }

@@ -39,6 +39,9 @@ pub fn save(wired: Wiring, folder: Path, may_replace: Bool) {
     for file in File.all {
       tree.add_file(file.file_name, fill: add => write(wired, file, add))
     }
+
+    // Large tables take many seconds to write, and someone may have used the folder since.
+    if obstacle(folder, may_replace) is some(reason) { fail reason }
   })
 }
 
