@@ -210,3 +210,22 @@ test "a file that arrives while the tables are being written isn't lost" with sc
     expect read_file("maps/plug-chart.txt") == first.stdout
   })
 }
+
+test "without --replace, a file is kept whenever it arrives" with scenarios {
+  with_description(ward, () => {
+    operation = each(1..=150)
+    (_, arrival) = sim.pause_at_file_operation(
+      operation,
+      1m,
+      () => run_command("in --out maps"),
+      _ => write_file("maps/night1.edf", "recording"),
+    )
+
+    if operation == 150 { expect arrival is none }  // So no operation was left out.
+    if arrival is not none { expect read_file("maps/night1.edf") == "recording" }
+  })
+}
+
+test "whatever fails, a first run leaves all of its files or none" with scenarios {
+  with_description(ward, () => check_all_or_nothing("in --out maps"))
+}
