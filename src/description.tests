@@ -118,6 +118,11 @@ test "refuses contacts that don't exist, so that a typing slip can't leave one i
   expect complaint("faulty {word}") == "expected contacts, such as G5 or G5..8, not '{word}'"
 }
 
+test "an electrode isn't mistaken for one whose name starts the same way" {
+  listed = parse("bank A sockets=8\nstrip SS contacts=2\nstrip S contacts=2\nfaulty S1 SS2")
+  expect listed.faulty.map(span => (span.electrode, span.first)) == [(1, 1), (0, 2)]
+}
+
 test "refuses cables that don't exist" {
   expect complaint("unplugged S/2") == "there's no S/2, as S has 1 cable"
   expect complaint("unplugged S/0").starts_with("a cable's number must be")
