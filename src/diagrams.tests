@@ -50,6 +50,12 @@ fn Sketch.words_within(self, left: Int, top: Int, width: Int, height: Int) -> Li
     .map(shape => shape.words())
 }
 
+// What's outside the outline could be covered by the next panel.
+fn Sketch.expect_in_outline(self, left: Int, top: Int, width: Int, height: Int) {
+  expect 0 <= left and left + width <= @shapes[0].number("width")
+  expect 0 <= top and top + height <= @shapes[0].number("height")
+}
+
 // The outline and the key have no dash pattern, not even "none".
 fn Sketch.marks(self) -> List<Mark> {
   @shapes.filter_map(shape => {
@@ -57,11 +63,13 @@ fn Sketch.marks(self) -> List<Mark> {
     fill = try shape.get("fill")
     if shape.is_a("circle") {
       (x, y, r) = (shape.number("cx"), shape.number("cy"), shape.number("r"))
+      @expect_in_outline(x - r, y - r, 2 * r, 2 * r)
       Mark { x, y, fill, is_dashed, words: @words_within(x - r, y - r, 2 * r, 2 * r) }
     } else {
       (x, y) = (shape.number("x"), shape.number("y"))
-      words = @words_within(x, y, shape.number("width"), shape.number("height"))
-      Mark { x, y, fill, is_dashed, words }
+      (width, height) = (shape.number("width"), shape.number("height"))
+      @expect_in_outline(x, y, width, height)
+      Mark { x, y, fill, is_dashed, words: @words_within(x, y, width, height) }
     }
   })
 }
@@ -86,6 +94,10 @@ fn Sketch.key(self) -> List<(Text, Text)> {
   entries
 }
 
+fn color_of(cable: Str, key: [(Text, Text)]) -> Text? {
+  (try key.first_where(((words, _)) => words.starts_with("{cable}:"))).1
+}
+
 // Which of the distinct positions this one is, counting from 1.
 fn rank(position: Int, positions: [Int]) -> Int {
   Set.of(positions).count(each => each <= position)
@@ -106,9 +118,7 @@ fn expect_contact(disc: Disc, seats: [Seat], marks: [Mark], key: [(Text, Text)])
   expect mark.words == ["{disc.number}", channel]
   expect mark.is_dashed == not disc.is_plugged
   expect (mark.fill == faulty_red) == disc.is_faulty
-  if disc.works() {
-    expect key.any(((words, color)) => words.starts_with("{disc.cable}:") and color == mark.fill)
-  }
+  if disc.works() { expect mark.fill == color_of(disc.cable, key) }
 }
 
 fn expect_electrode(ward: Ward, seats: [Seat], sketch: Sketch) {
@@ -135,11 +145,15 @@ test "the electrode diagram agrees with the model" (seed: u64) {
   for sketch in drawn { expect_electrode(ward, seats, sketch) }
 }
 
-fn expect_socket(seat: Seat, mark: Mark, sketch: Sketch) {
+fn expect_socket(seat: Seat, mark: Mark, sketch: Sketch, key: [(Text, Text)]) {
   held: Text = seat.disc?.label else if seat.cable is none { "empty" } else { "spare" }
   expect mark.words == ["{seat.socket}", held, "ch {seat.channel}"]
   expect mark.is_dashed == (seat.cable is none)
   expect (mark.fill == faulty_red) == (seat.disc?.is_faulty else false)
+  if seat.cable is some(cable) and mark.fill != faulty_red {
+    expect mark.fill == color_of(cable.name, key)
+  }
+
   above = sketch.words_within(mark.x, mark.y - 12, 1, 12)
   if seat.cable is some(cable) and seat.pin == 1 {
     expect above == [copy cable.name]
@@ -152,12 +166,15 @@ test "the bank diagram agrees with the model" (seed: u64) {
   output.Trial { ward, wired, seats, .. } = output.trial(seed) else return
   drawn = sketches(output.contents(wired, "banks.svg"))
   expect drawn.map(sketch => copy sketch.title) == ward.banks.map(bank => "Bank {bank.name}")
+
+  // A cable has the same color in both diagrams.
+  key = sketches(output.contents(wired, "electrodes.svg")).flat_map(sketch => sketch.key())
   for index, sketch in drawn {
     sockets = seats.filter(seat => seat.bank == ward.banks[index].name)
     noun = if sockets.size == 1 { "socket" } else { "sockets" }
     expect sketch.detail == "{sockets.size} {noun}, from channel {sockets[0].channel}"
     marks = sketch.marks().sorted_by(mark => (mark.y, mark.x))
     expect marks.size == sockets.size
-    for at, seat in sockets { expect_socket(seat, marks[at], sketch) }
+    for at, seat in sockets { expect_socket(seat, marks[at], sketch, key) }
   }
 }
