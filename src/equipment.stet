@@ -52,6 +52,7 @@ pub data Cable { electrode: Size, number: Int, pins: Count, first: Int, last: In
 // Pins are numbered from 1.
 pub fn Cable.contact_on(self, pin: Int) -> Contact? {
   claim never panics
+  claim if result is some(contact) { @carries(contact) and contact.number - @first == pin - 1 }
 
   if not (1 <= pin <= @last - @first + 1) { return none }
   Contact { electrode: @electrode, number: @first + (pin - 1) }

@@ -32,7 +32,31 @@ pub type Wiring {
   // Each channel is a socket that exists, and no socket is used twice.
   claim every channel in @channels { channel.is_in(@equipment.banks) }
   claim is_in_socket_order(@channels)
+  // Every socket has a channel, whether or not it's used, so a channel's number is its socket's
+  // plus all the sockets of the banks before it.
+  claim @channels.size == sockets_in(@equipment.banks)
+  claim has_every_socket(@channels, @equipment.banks)
+  // Every pin of every cable has a socket, even a spare one.
+  claim every index, cable in @cables { has_every_pin(@channels, index, cable) }
   claim is_index_of(@indexes, @channels)
+
+spec fn sockets_in(banks: [Bank]) -> Int { banks.sum(bank => bank.sockets) }
+
+spec fn has_every_socket(channels: [Channel], banks: [Bank]) -> Bool {
+  every bank in 0..banks.size, socket in 1..=banks[bank].sockets {
+    channels.get(sockets_in(banks[..bank]) + socket - 1) is some(channel)
+      and channel.bank == bank
+      and channel.socket == socket
+  }
+}
+
+spec fn has_every_pin(channels: [Channel], index: Int, cable: Cable) -> Bool {
+  every pin in 1..=cable.pins {
+    any channel in channels {
+      channel.lead is some(lead) and lead.cable == index and lead.pin == pin
+    }
+  }
+}
 
 spec fn is_index_of(indexes: Map<Contact, Size>, channels: [Channel]) -> Bool {
   (every contact, index in indexes {
@@ -129,6 +153,8 @@ fn fill_banks(banks: [Bank], cables: [Cable], chosen: [Size]) -> List<Channel> {
 
   claim every channel in result { channel.is_true_to(cables) and channel.is_in(banks) }
   claim keeps_cables_whole(result) and is_in_socket_order(result)
+  claim result.size == sockets_in(banks) and has_every_socket(result, banks)
+  claim every index, cable in cables { has_every_pin(result, index, cable) }
 
   var channels = List<Channel>()
   proof count_by_banks(cables, chosen, banks.size)
@@ -142,6 +168,12 @@ fn fill_banks(banks: [Bank], cables: [Cable], chosen: [Size]) -> List<Channel> {
         and channel.is_in(banks)
         and channel.is_true_to(cables)
         and channel.follows(chosen)
+    }
+
+    invariant channels.size == sockets_in(banks[..index])
+    invariant has_every_socket(channels, banks[..index])
+    invariant every at, cable in cables {
+      if chosen[at] < index { has_every_pin(channels, at, cable) }
     }
 
     channels.append(fill_bank(index, bank.sockets, cables, chosen))
@@ -159,6 +191,9 @@ fn fill_bank(bank: Size, sockets: Count, cables: [Cable], chosen: [Size]) -> Lis
 
   claim result.size == sockets and is_run(result, bank, 0) and keeps_cables_whole(result)
   claim every channel in result { channel.is_true_to(cables) and channel.follows(chosen) }
+  claim every index, cable in cables {
+    if chosen[index] == bank { has_every_pin(result, index, cable) }
+  }
 
   var channels = List<Channel>()
   for index, cable in cables {
@@ -171,6 +206,10 @@ fn fill_bank(bank: Size, sockets: Count, cables: [Cable], chosen: [Size]) -> Lis
         and channel.follows(chosen)
         and channel.lead is some(lead)
         and lead.cable < index
+    }
+
+    invariant every done in 0..index {
+      if chosen[done] == bank { has_every_pin(channels, done, cables[done]) }
     }
 
     if chosen[index] == bank { channels.append(plug_in(cable, index, bank, channels.size)) }
@@ -194,6 +233,7 @@ fn plug_in(cable: Cable, index: Size, bank: Size, used: Size) -> List<Channel> {
   }
 
   claim result.size == cable.pins and is_run(result, bank, used)
+  claim has_every_pin(result, index, cable)
   claim every at, channel in result {
     channel.lead == Lead { cable: index, pin: at + 1, contact: cable.contact_on(at + 1) }
   }
