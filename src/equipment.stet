@@ -183,11 +183,16 @@ pub fn Equipment.neighbors(self) -> List<Neighbors> {
     if @are_neighbors(low, high) { result.has(Neighbors { low, high }) }
   }
 
+  claim every i in 0..result.size, j in 0..i { result[i] != result[j] }
+
   var pairs = List<Neighbors>()
   for index, electrode in @electrodes {
     invariant every low: Contact, high: Contact {
       if @are_neighbors(low, high) and low.electrode < index { pairs.has(Neighbors { low, high }) }
     }
+
+    invariant every pair in pairs { pair.low.electrode < index }
+    invariant every i in 0..pairs.size, j in 0..i { pairs[i] != pairs[j] }
 
     numbers = electrode.layout.neighbor_pairs()
     pairs.append(numbers.map(pair => Neighbors {

@@ -107,6 +107,8 @@ pub fn Layout.neighbor_pairs(self) -> List<Pair> {
     if low < high and are_neighbors(self, low, high) { result.has(Pair { low, high }) }
   }
 
+  claim every i in 0..result.size, j in 0..i { result[i] != result[j] }
+
   prove every low: Int, high: Int {
     if low < high and are_neighbors(self, low, high) {
       @next_in_line(low) == high or @next_across(low) == high
@@ -121,6 +123,9 @@ pub fn Layout.neighbor_pairs(self) -> List<Pair> {
       if @next_in_line(done) is some(high) { pairs.has(Pair { low: done, high }) }
     }
 
+    invariant every pair in pairs { pair.low < low and @next_in_line(pair.low) == pair.high }
+    invariant every i in 0..pairs.size, j in 0..i { pairs[i] != pairs[j] }
+
     if @next_in_line(low) is some(high) { pairs.push(Pair { low, high }) }
   }
 
@@ -130,6 +135,9 @@ pub fn Layout.neighbor_pairs(self) -> List<Pair> {
     invariant every done in 1..low {
       if @next_across(done) is some(high) { pairs.has(Pair { low: done, high }) }
     }
+
+    invariant every pair in pairs { pair.low < low or @next_in_line(pair.low) == pair.high }
+    invariant every i in 0..pairs.size, j in 0..i { pairs[i] != pairs[j] }
 
     if @next_across(low) is some(high) { pairs.push(Pair { low, high }) }
   }

@@ -68,7 +68,17 @@ pub fn bipolar(wired: Wiring) -> List<Recipe> {
     }
   }
 
-  wired.equipment.neighbors().filter_map(pair => compare(wired, pair))
+  // No pair comes twice. Nor can it come the other way round, since `low` has the lower number.
+  claim every pair: Neighbors { result.count(recipe => recipe.contacts(wired) == pair) <= 1 }
+
+  pairs = wired.equipment.neighbors()
+  prove every pair: Neighbors { pairs.count_of(pair) <= 1 }
+  recipes = pairs.filter_map(pair => compare(wired, pair))
+  prove every pair: Neighbors {
+    recipes.count(recipe => recipe.contacts(wired) == pair) <= pairs.count_of(pair)
+  }
+
+  recipes
 }
 
 // The two contacts of a recipe that subtracts one channel from one other.
