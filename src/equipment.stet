@@ -42,7 +42,18 @@ pub fn Span.has(self, contact: Contact) -> Bool {
   @electrode == contact.electrode and @first <= contact.number <= @last
 }
 
-pub fn Group.has(self, contact: Contact) -> Bool { @spans.any(span => span.has(contact)) }
+// The claims on montages rest on `Group.has` and `is_faulty`, so those are held to this.
+pub spec fn is_listed(contact: Contact, spans: [Span]) -> Bool {
+  any span in spans {
+    span.electrode == contact.electrode and span.first <= contact.number <= span.last
+  }
+}
+
+pub fn Group.has(self, contact: Contact) -> Bool {
+  claim result == is_listed(contact, @spans)
+
+  @spans.any(span => span.has(contact))
+}
 
 // A cable carries the contacts from `first` to `last` on its first pins. Any other pins are spare,
 // but still take up sockets. An electrode's cables are numbered from 1.
@@ -76,6 +87,8 @@ pub fn Equipment.is_plugged(self, cable: Cable) -> Bool {
 }
 
 pub fn Equipment.is_faulty(self, contact: Contact) -> Bool {
+  claim result == is_listed(contact, @faulty)
+
   @faulty.any(span => span.has(contact))
 }
 
@@ -157,10 +170,19 @@ pub fn Equipment.whole_electrode(self, index: Size) -> Span {
 }
 
 pub fn Equipment.common_group(self) -> Group {
+  claim every contact: Contact { result.has(contact) == @has(contact) }
+
   Group { name: "all", spans: List.filled_by(@electrodes.size, index => @whole_electrode(index)) }
 }
 
 pub fn Equipment.electrode_groups(self) -> List<Group> {
+  claim result.size == @electrodes.size
+  claim every index, group in result {
+    every contact: Contact {
+      group.has(contact) == (@has(contact) and contact.electrode == index)
+    }
+  }
+
   List.filled_by(@electrodes.size, index => Group {
     name: @electrodes[index].name,
     spans: [@whole_electrode(index)],

@@ -1,5 +1,5 @@
 // The recipes that subtract some channels from others, and their weights.
-import ./equipment { Group, Neighbors, Polarity }
+import ./equipment { Contact, Group, Neighbors, Polarity }
 import ./wiring { Wiring }
 
 // The indexes of channels whose signals are averaged. Many recipes may share one.
@@ -56,6 +56,7 @@ fn add_weight(edit weights: List<Int>, side: [Size], weight: Int) {
 // A recipe for each two neighbors that both work. Nothing bridges the gap that a faulty one leaves.
 pub fn bipolar(wired: Wiring) -> List<Recipe> {
   claim every recipe in result { recipe.is_sound(wired) }
+  claim every recipe in result { recipe.divisor() == 1 }
   claim every recipe in result {
     recipe.contacts(wired) is some(pair) and wired.equipment.are_neighbors(pair.low, pair.high)
   }
@@ -104,9 +105,61 @@ pub fn compare(wired: Wiring, pair: Neighbors) -> Recipe? {
   }
 }
 
+// The channels of a group's working contacts: each of them once, and no others.
+pub spec fn working_channels(wired: Wiring, group: Group) -> [Int] {
+  claim every i in 0..result.size, j in 0..i { result[j] < result[i] }
+  claim every index in result {
+    wired.channels.get(index)?.contact() is some(contact)
+      and group.has(contact)
+      and wired.equipment.works(contact)
+  }
+
+  claim every contact: Contact {
+    if group.has(contact) and wired.equipment.works(contact) {
+      any index in result { wired.channels.get(index)?.contact() == contact }
+    }
+  }
+
+  range_list(0, wired.channels.size).filter(index => is_member(wired, group, index))
+}
+
+spec fn is_member(wired: Wiring, group: Group, index: Int) -> Bool {
+  wired.channels.get(index)?.contact() is some(contact)
+    and group.has(contact)
+    and not wired.equipment.is_faulty(contact)
+}
+
+// What a recipe computes, without its name.
+pub spec data Sides { plus: List<Int>, minus: List<Int> }
+
+pub spec fn Recipe.sides(self) -> Sides { Sides { plus: @plus, minus: @minus } }
+
+// Each working contact is set against them all, unless it's the only one.
+pub spec fn average_sides(wired: Wiring, group: Group) -> [Sides] {
+  everyone = working_channels(wired, group)
+  if everyone.size < 2 { return [] }
+  everyone.map(channel => if wired.equipment.polarity == :contact_minus_average {
+    Sides { plus: [channel], minus: everyone }
+  } else {
+    Sides { plus: everyone, minus: [channel] }
+  })
+}
+
+// In the table, an average is divided by its number of contacts, and each of them counts for
+// something. So its row is never a flat line, and takes in no signal from outside the group.
+pub proof fn average_weighs_its_group(wired: Wiring, group: Group, recipe: Recipe) {
+  require recipe.is_sound(wired), average_sides(wired, group).has(recipe.sides())
+  claim recipe.divisor() == working_channels(wired, group).size
+  claim every index, weight in recipe.weights(wired) {
+    (weight != 0) == working_channels(wired, group).has(index)
+  }
+}
+
 // For each group, a recipe that sets each working contact against the average of them all.
 pub fn averages(wired: Wiring, groups: [Group]) -> List<Recipe> {
   claim every recipe in result { recipe.is_sound(wired) }
+  claim result.map(recipe => recipe.sides())
+    == groups.flat_map(group => average_sides(wired, group))
 
   var recipes = List<Recipe>()
   for group in groups { recipes.append(average(wired, group)) }
@@ -115,6 +168,7 @@ pub fn averages(wired: Wiring, groups: [Group]) -> List<Recipe> {
 
 fn average(wired: Wiring, group: Group) -> List<Recipe> {
   claim every recipe in result { recipe.is_sound(wired) }
+  claim result.map(recipe => recipe.sides()) == average_sides(wired, group)
 
   if is_too_small(wired, group) { return [] }
   everyone = Frozen.of(members(wired, group))
@@ -141,11 +195,16 @@ fn average(wired: Wiring, group: Group) -> List<Recipe> {
 }
 
 // A contact that's alone would be compared with itself, and give a flat line.
-pub fn is_too_small(wired: Wiring, group: Group) -> Bool { members(wired, group).size < 2 }
+pub fn is_too_small(wired: Wiring, group: Group) -> Bool {
+  claim result == average_sides(wired, group).is_empty()
+
+  members(wired, group).size < 2
+}
 
 // The channels of the group's working contacts, in order.
 fn members(wired: Wiring, group: Group) -> List<Size> {
   claim every index in result { index < wired.channels.size and wired.is_good(index) }
+  claim result == working_channels(wired, group)
 
   var found = List<Size>()
   for index, channel in wired.channels {
