@@ -12,6 +12,9 @@ import ./output
 import ./plug_chart
 import ./wiring
 
+// Only `output.save` changes any file.
+claim never uses files except [io.read_text, io.is_within, output.save]
+
 // Fits electrode cables to amplifier sockets, and prints the plug chart.
 data Options {
   description: cli.File,

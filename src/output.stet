@@ -27,6 +27,18 @@ table File          | file_name: Str {
 pub type Occupied = not_a_folder | has_earlier_run | has_other_file(Text)
 
 pub fn save(wired: Wiring, folder: Path, may_replace: Bool) {
+  // Files are written in just one way: as a whole folder, where nothing was found in the way, and
+  // over an old one only if that was asked for.
+  claim never uses files except [
+    io.stat,
+    io.list,
+    file_trees.save_tree_with,
+    file_trees.TreeWriter.add_file,
+  ]
+  claim before file_trees.save_tree_with(target, chosen, _) {
+    chosen.replace_target == may_replace and obstacle(target, may_replace) returned none
+  }
+
   if obstacle(folder, may_replace) is some(reason) { fail reason }
   options = system.TreeOptions {
     max_total_bytes: Size.largest(),
