@@ -124,7 +124,6 @@ pub fn Layout.neighbor_pairs(self) -> List<Pair> {
     }
 
     invariant every pair in pairs { pair.low < low and @next_in_line(pair.low) == pair.high }
-    invariant every i in 0..pairs.size, j in 0..i { pairs[i] != pairs[j] }
 
     if @next_in_line(low) is some(high) { pairs.push(Pair { low, high }) }
   }

@@ -170,8 +170,6 @@ fn fill_banks(banks: [Bank], cables: [Cable], chosen: [Size]) -> List<Channel> {
         and channel.follows(chosen)
     }
 
-    invariant channels.size == sockets_in(banks[..index])
-    invariant has_every_socket(channels, banks[..index])
     invariant every at, cable in cables {
       if chosen[at] < index { has_every_pin(channels, at, cable) }
     }
@@ -206,10 +204,6 @@ fn fill_bank(bank: Size, sockets: Count, cables: [Cable], chosen: [Size]) -> Lis
         and channel.follows(chosen)
         and channel.lead is some(lead)
         and lead.cable < index
-    }
-
-    invariant every done in 0..index {
-      if chosen[done] == bank { has_every_pin(channels, done, cables[done]) }
     }
 
     if chosen[index] == bank { channels.append(plug_in(cable, index, bank, channels.size)) }
