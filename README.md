@@ -60,22 +60,42 @@ S1 − (S1 + S2 + S3) / 3:
 **Proved,** for every description that's accepted:
 - Each connected contact has exactly one channel, an unplugged one has none, and no socket is used
   twice.
-- A cable's pins are in one bank, in order, with no gaps.
-- Each bipolar recipe compares two contacts of one electrode that are one step apart in a row or a
-  column, and every two such contacts that both work have a recipe.
+- Every socket has a channel, used or not, and the channels run through the banks in order.
+- All of a cable's pins, even spare ones, are in one bank, in order, with no gaps.
+- Each bipolar recipe is a contact less a higher-numbered one on the same electrode, one step away
+  in a row or a column. Every two such contacts that both work have exactly one recipe.
+- An average takes in each of its group's working contacts once and no others, and is divided by
+  their number. Each of them has one recipe, with the sign that `polarity` asks for, unless there
+  are fewer than two. The common group is all the contacts, and an electrode's is its own.
 - In every montage, only connected contacts that aren't faulty get weight, and each recipe's weights
   add up to exactly zero.
+- Files are written only by saving one whole folder, after a check of what's there, and the save
+  replaces a folder only if it's asked to. Passing `--replace` on to it is only tested.
 
-**Checked on every run:** no bank is given more pins than it has sockets.
+**Where the proofs stop.** They start from the equipment as it was read, with its contacts placed
+and dealt to cables. They end at the channels, recipes and weights in memory, before any becomes
+text. They'd also hold if every description were refused, so that side is left to tests.
 
-**Only tested:**
-- Reading the description, including which contacts are faulty or unplugged, and placing each number
-  by its corner and direction.
-- Which contacts go into each average, its sign and divisor, and writing the CSV. The channel and
-  weight tables are compared with a separate model on random descriptions.
-- That a fit is found whenever there is one. This is compared with trying every arrangement.
-- The plug chart, the neighbor table and the diagrams.
+**Checked on every run:** no bank is given more pins than it has sockets. The proof that a cable
+stays in its bank rests on this check.
+
+**Only tested,** against a separate model (src/model.tests) on random descriptions. These have
+tight banks, mixed cable sizes, ranges, several groups and both polarities.
+- Reading the description, including which contacts are faulty, unplugged or in a named group.
+- Placing each number by its corner and direction, and which cable it's on.
+- That a fit is found whenever there is one, and that cables stay in order when they can. The search
+  is also compared with trying every arrangement, and given larger cases that are known to fit.
+- Writing the files: the CSV, the recipes' names, which averages go in which table, the plug chart,
+  the neighbor table, and the labels, lines and colors of both diagrams.
+- The warnings about averages.
+
+**Only tested,** on chosen cases:
+- The messages for mistakes, and which folders the check refuses.
 - That the folder holds one run's files, even after a kill, a power cut or two runs at once.
+
+**A known gap:** `--replace` checks the folder again once the new files are written, and then swaps
+it for the new one. A file that someone puts there between those two steps is removed with the old
+folder. Without `--replace`, nothing is lost.
 
 A thousand channels take about a tenth of a second. Weight tables grow with the square of the
 channels, and fitting can take much longer if dozens of banks must be filled almost exactly.
