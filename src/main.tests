@@ -213,6 +213,11 @@ test "a file that arrives while the tables are being written isn't lost" with sc
 
 test "without --replace, a file is kept whenever it arrives" with scenarios {
   with_description(ward, () => {
+    has_empty_folder = each(false, true)
+    if has_empty_folder {
+      main_host().edit_disk(disk => { disk.folders["maps"] = true })
+    }
+
     operation = each(1..=150)
     (_, arrival) = sim.pause_at_file_operation(
       operation,
