@@ -153,3 +153,9 @@ test "refuses a wrong group or polarity" {
   expect complaint("polarity average-minus-contact\npolarity contact-minus-average")
     == "the polarity is given twice"
 }
+
+test "refuses the name that the common average has in recipes" {
+  name = each("all", "All")
+  expect complaint(each("group {name} S1..2", "strip {name} contacts=2"))
+    == "{name} is taken, as avg(all) is the average of all the contacts"
+}
