@@ -204,6 +204,31 @@ test "the plug chart agrees with the model" (seed: u64) {
   expect lines.map(line => line.words().list().join(" ")) == plugged + unplugged
 }
 
+// Every label and recipe's name in the weight tables. It's empty if the description is refused.
+fn signal_names(text: Str) -> List<Text> {
+  listed = description.parse(text) catch _ { return [] }
+  wired = wiring.connect(listed)
+  tables = File.all
+    .filter(file => file.file_name.starts_with("weights-"))
+    .map(file => csv.rows(contents(wired, file.file_name), ','))
+  var names = copy tables[0][0][2..]
+  for rows in tables { names.append(rows[1..].map(row => copy row[0])) }
+  names.map(name => name.lower_ascii())
+}
+
+const not_letters = ascii_set_where(c => not c.is_letter())
+
+// A new name is likeliest to clash with a word that the tables already use, so each is tried.
+test "no two signals have the same name, whatever the electrodes and groups are called" {
+  start = "bank A sockets=8\nstrip S contacts=3\ngroup Tip S1..2"
+  taken = signal_names(start).join(" ")
+  expect taken.contains("avg(tip)")
+  word = each(Set.of(taken.split_in(not_letters).map(part => "{part}")).keys())
+  name = each(word, word.upper_ascii())
+  names = signal_names("{start}\n{each("group {name} S2..3", "strip {name} contacts=2")}")
+  expect names.filter(one => names.count(other => other == one) > 1) == []
+}
+
 const example: [u8] = embed "../examples/ward.txt"
 
 // Changes one byte, or cuts the text off there.
