@@ -1,5 +1,7 @@
 // Reads the text in which staff describe their equipment. README.md gives the format.
-import ./equipment { Bank, CableSizes, Electrode, Equipment, Group, Kind, Polarity, Span }
+import ./equipment {
+  Bank, CableSizes, Electrode, Equipment, Group, Kind, Polarity, Span, common_name,
+}
 import ./layout { Axis, Corner, Count, Layout, max_count }
 
 // The first thing that's wrong with a description. It has no line if it concerns the whole text.
@@ -145,8 +147,12 @@ fn read_electrode_name(listed: Equipment, words: [Str]) -> Text {
   name
 }
 
-// Electrodes and groups share their names, since a recipe's name can hold either.
+// Electrodes, groups and the common average share their names, since a recipe's name can hold any.
 fn check_unused(listed: Equipment, name: Str) {
+  if name.equals_no_case_ascii(common_name) {
+    fail problem("{name} is taken, as avg({common_name}) is the average of all the contacts")
+  }
+
   if listed.electrodes.any(electrode => electrode.name.equals_no_case_ascii(name)) {
     fail problem("there's already an electrode called {name}")
   }

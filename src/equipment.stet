@@ -169,10 +169,15 @@ pub fn Equipment.whole_electrode(self, index: Size) -> Span {
   Span { electrode: index, first: 1, last: @electrodes[index].layout.contacts() }
 }
 
+pub const common_name = "all"
+
 pub fn Equipment.common_group(self) -> Group {
   claim every contact: Contact { result.has(contact) == @has(contact) }
 
-  Group { name: "all", spans: List.filled_by(@electrodes.size, index => @whole_electrode(index)) }
+  Group {
+    name: common_name,
+    spans: List.filled_by(@electrodes.size, index => @whole_electrode(index)),
+  }
 }
 
 pub fn Equipment.electrode_groups(self) -> List<Group> {
