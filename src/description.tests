@@ -159,3 +159,8 @@ test "refuses the name that the common average has in recipes" {
   expect complaint(each("group {name} S1..2", "strip {name} contacts=2"))
     == "{name} is taken, as avg(all) is the average of all the contacts"
 }
+
+test "a comment ends with its line, however the line ends" {
+  start = "bank A sockets=8\nstrip S contacts=6\n"
+  expect parse("{start}# checked{each("\r", "\u{2028}")}faulty S2\n") == parse("{start}faulty S2")
+}
