@@ -1,3 +1,6 @@
+import random
+import ./model
+
 // The message for a mistake in the lines that follow a valid bank and strip.
 fn complaint(lines: Str) -> Text {
   _ = parse("bank A sockets=8\nstrip S contacts=6\n{lines}") catch e { return e.message }
@@ -163,4 +166,29 @@ test "refuses the name that the common average has in recipes" {
 test "a comment ends with its line, however the line ends" {
   start = "bank A sockets=8\nstrip S contacts=6\n"
   expect parse("{start}# checked{each("\r", "\u{2028}")}faulty S2\n") == parse("{start}faulty S2")
+}
+
+// Unicode's mandatory line breaks, any of which an editor may show as the end of a line.
+const breaks: List<Text> = ["\n", "\r\n", "\r", "\u{b}", "\u{c}", "\u{85}", "\u{2028}", "\u{2029}"]
+
+test "comments, blank lines and line ends don't change what a description means" (seed: u64) {
+  plain = model.random_ward(seed).text
+  remarks: List<Text> = ["", " ", " #", "\t#faulty G1", " # unplugged G/1 # née 2"]
+  var rng = random.new(seed), dressed = ""
+  for line in plain.lines() {
+    dressed += line
+    for _ in 0..=rng.below(2) {
+      dressed += remarks[rng.below(remarks.size)] + breaks[rng.below(breaks.size)]
+    }
+  }
+
+  expect parse(dressed) == parse(plain)
+}
+
+test "each kind of line end counts as one line" {
+  end = each(breaks)
+  expect parse("# Ward 3{end}{end}bank A{end}") fails Mistake {
+    line: some(3),
+    message: "sockets= is missing",
+  }
 }
