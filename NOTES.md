@@ -41,6 +41,7 @@
 - A name starts with a letter, and has only ASCII letters, digits, `_` and `'`. An electrode's can't
   end in a digit. Two banks, or two electrodes or groups, can't have names that differ only in case.
   No electrode or group can be called `all`, in any case, since that's the common average's name.
+- A line ends at LF, CR LF, CR, or any of Unicode's other line breaks, such as a form feed.
 - An electrode is listed before any line that names it. Only the first mistake is reported.
 - A count is at most 2,147,483,647, which is only so that the arithmetic can't overflow.
 - `--out` takes a new or empty folder whose parent exists, and not `.` or a link. With `--replace`,

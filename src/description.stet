@@ -14,7 +14,7 @@ fn problem(take message: Text) -> Problem { Problem { message } }
 
 pub fn parse(text: Str) -> Equipment {
   var listed = Equipment {}
-  for index, line in text.trim_prefix("\u{feff}").lines() {
+  for index, line in with_plain_line_ends(text.trim_prefix("\u{feff}")).lines() {
     (statement, _) = line.cut('#')
     words = statement.words().list()
     if words.is_empty() { continue }
@@ -29,6 +29,18 @@ pub fn parse(text: Str) -> Equipment {
   }
 
   listed
+}
+
+// Whatever an editor may show as the end of a line has to end a comment, or the comment would hide
+// the next line.
+fn with_plain_line_ends(text: Str) -> Text {
+  var plain = ""
+  for c in text.replace("\r\n", "\n").chars {
+    is_line_end = c is '\r' | '\u{b}' | '\u{c}' | '\u{85}' | '\u{2028}' | '\u{2029}'
+    plain.push_char(if is_line_end { '\n' } else { c })
+  }
+
+  plain
 }
 
 fn add_statement(edit listed: Equipment, keyword: Str, words: [Str]) {
