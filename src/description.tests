@@ -192,3 +192,7 @@ test "each kind of line end counts as one line" {
     message: "sockets= is missing",
   }
 }
+
+test "a # inside a word doesn't start a comment" {
+  expect complaint("faulty S#2 S4") == "expected contacts, such as G5 or G5..8, not 'S#2'"
+}
