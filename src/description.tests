@@ -196,3 +196,25 @@ test "each kind of line end counts as one line" {
 test "a # inside a word doesn't start a comment" {
   expect complaint("faulty S#2 S4") == "expected contacts, such as G5 or G5..8, not 'S#2'"
 }
+
+// Each line here is valid, and no line may end in the word ?, so it's refused if it's all read.
+test "a stray character in a word never hides the rest of its line" {
+  line = each(
+    "bank B sockets=8",
+    "strip T contacts=4 cables=2,2",
+    "grid G rows=2 columns=2 first=top-left along=rows",
+    "faulty S1 S2..3",
+    "unplugged S/1",
+    "group Tip S1",
+    "polarity contact-minus-average",
+  )
+
+  expect complaint(line) == "none"
+  for at in 1..=line.size {
+    if line.bytes[at - 1] == ' ' { continue }
+    for stray in u8('!')..=u8('~') {
+      typed = "{line.first_bytes(at)}{Char(stray)}{line.last_bytes(line.size - at)} ?"
+      expect complaint(typed) != "none"
+    }
+  }
+}
