@@ -26,6 +26,7 @@ or a file that can't be read or saved.
 
 | Word | Meaning |
 |-|-|
+| `#` | At the start of a word, it makes the rest of the line a comment. |
 | `first=` | Where contact 1 is: `top-left`, `top-right`, `bottom-left` or `bottom-right`. For a strip, `left` (the default) or `right`. |
 | `along=` | Whether a grid's numbers run along its `rows` or its `columns`. |
 | `snake=yes` | The numbers turn back at the end of each row or column. By default they start again from the same side. |

@@ -15,8 +15,9 @@ fn problem(take message: Text) -> Problem { Problem { message } }
 pub fn parse(text: Str) -> Equipment {
   var listed = Equipment {}
   for index, line in with_plain_line_ends(text.trim_prefix("\u{feff}")).lines() {
-    (statement, _) = line.cut('#')
-    words = statement.words().list()
+    // A # inside a word, as in G#5, is a slip, and mustn't hide the rest of the line.
+    var words = line.words().list()
+    if words.find_where(word => word.starts_with("#")) is some(comment) { words.truncate(comment) }
     if words.is_empty() { continue }
     add_statement(edit listed, words[0], words[1..]) catch e {
       fail Mistake { line: index + 1, message: e.message }
