@@ -163,6 +163,14 @@ test "never replaces anything but its own files" with scenarios {
   })
 }
 
+test "someone's own channels.csv isn't taken for an earlier run's" with scenarios {
+  with_description(ward, () => {
+    write_file("study/channels.csv", "name,impedance\nG1,4.2\n")
+    expect run_command(each("in --out study", "in --out study --replace")).exit_code == 2
+    expect read_file("study/channels.csv") == "name,impedance\nG1,4.2\n"
+  })
+}
+
 test "whatever fails, the folder has the old run's files or the new one's" with scenarios {
   with_description(ward, () => {
     expect run_command("in --out maps").exit_code == 0
