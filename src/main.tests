@@ -171,6 +171,29 @@ test "someone's own channels.csv isn't taken for an earlier run's" with scenario
   })
 }
 
+test "a file that no run wrote is kept, whichever of a run's names it has" with scenarios {
+  with_description(ward, () => {
+    name = each(output.File.all).file_name
+    own = each("", ward, "Bank  Cable\n", "channel,label\n", "<svg viewBox='0 0 9 9'/>")
+    is_among_a_run = each(false, true)
+    if is_among_a_run { expect run_command("in --out maps").exit_code == 0 }
+    write_file("maps/{name}", own)
+    expect run_command("in --out maps --replace")
+      == refusal(2, "maps holds {name}; choose a folder that's only for the output")
+    expect read_file("maps/{name}") == own
+  })
+}
+
+test "the files of any run can be replaced" (seed: u64) with scenarios {
+  drawn = model.random_ward(seed)
+  if not drawn.can_fit() { return }
+  with_description("{drawn.text}bank WithAVeryLongName sockets=1", () => {
+    expect run_command("in --out maps").exit_code == 0
+    write_file("in", ward)
+    expect run_command("in --out maps --replace").exit_code == 0
+  })
+}
+
 test "whatever fails, the folder has the old run's files or the new one's" with scenarios {
   with_description(ward, () => {
     expect run_command("in --out maps").exit_code == 0

@@ -11,7 +11,7 @@ import ./plug_chart
 import ./tables
 import ./wiring { Wiring }
 
-table File          | file_name: Str {
+pub table File          | file_name: Str {
   plug_chart        | "plug-chart.txt"
   channels          | "channels.csv"
   neighbors         | "neighbors.csv"
