@@ -45,5 +45,6 @@
 - An electrode is listed before any line that names it. Only the first mistake is reported.
 - A count is at most 2,147,483,647, which is only so that the arithmetic can't overflow.
 - `--out` takes a new or empty folder whose parent exists, and not `.` or a link. With `--replace`,
-  it also takes a folder that has only this program's file names in it, and not the description.
+  it also takes a folder that has only this program's files in it, and not the description. It knows
+  them by their names and how they begin, so one that was edited below its header is still replaced.
   It looks before it writes the files, and again before it puts them in place.

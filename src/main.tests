@@ -222,7 +222,7 @@ test "a file that arrives while the tables are being written isn't lost" with sc
   with_description(ward, () => {
     first = run_command("in --out maps")
     write_file("in", "{ward}\nfaulty G1")
-    operation = each(1..=70)
+    operation = each(1..=100)
     (outcome, was_too_late) = sim.pause_at_file_operation(
       operation,
       1m,
@@ -233,7 +233,7 @@ test "a file that arrives while the tables are being written isn't lost" with sc
       },
     )
 
-    if operation == 70 { expect was_too_late == true }  // So no earlier moment was left out.
+    if operation == 100 { expect was_too_late == true }  // So no earlier moment was left out.
     if was_too_late == true { return }
     expect outcome
       == refusal(2, "maps holds night1.edf; choose a folder that's only for the output")

@@ -11,16 +11,17 @@ import ./plug_chart
 import ./tables
 import ./wiring { Wiring }
 
-pub table File          | file_name: Str {
-  plug_chart        | "plug-chart.txt"
-  channels          | "channels.csv"
-  neighbors         | "neighbors.csv"
-  bipolar           | "weights-bipolar.csv"
-  common_average    | "weights-common-average.csv"
-  electrode_average | "weights-electrode-average.csv"
-  group_average     | "weights-group-average.csv"
-  electrodes        | "electrodes.svg"
-  banks             | "banks.svg"
+// `opening` is how the file always begins, with each run of spaces as one.
+pub table File      | file_name: Str                  | opening: Str {
+  plug_chart        | "plug-chart.txt"                | "Bank Sockets Channels Cable Contacts Notes"
+  channels          | "channels.csv"                  | "channel,label,status,bank,socket,"
+  neighbors         | "neighbors.csv"                 | "first,second,first_channel,"
+  bipolar           | "weights-bipolar.csv"           | "recipe,divisor,"
+  common_average    | "weights-common-average.csv"    | "recipe,divisor,"
+  electrode_average | "weights-electrode-average.csv" | "recipe,divisor,"
+  group_average     | "weights-group-average.csv"     | "recipe,divisor,"
+  electrodes        | "electrodes.svg"                | "<svg xmlns='http://www.w3.org/2000/svg'"
+  banks             | "banks.svg"                     | "<svg xmlns='http://www.w3.org/2000/svg'"
 }
 
 // Why the folder that's already there can't be used.
@@ -32,6 +33,8 @@ pub fn save(wired: Wiring, folder: Path, may_replace: Bool) {
   claim never uses files except [
     io.stat,
     io.list,
+    io.open,
+    io.File.read_at,
     file_trees.save_tree_with,
     file_trees.TreeWriter.add_file,
   ]
@@ -63,11 +66,19 @@ fn obstacle(folder: Path, may_replace: Bool) -> Occupied? {
   if found.kind is not :folder { return :not_a_folder }
   entries = io.list(folder)
   for entry in entries {
-    is_ours = entry.stat.kind is :file and File.all.any(file => file.file_name == entry.name)
-    if not is_ours { return :has_other_file(entry.name) }
+    if not is_ours(folder, entry) { return :has_other_file(entry.name) }
   }
 
   if entries.is_empty() or may_replace { none } else { :has_earlier_run }
+}
+
+// A name isn't enough to go by, since staff may well have a channels.csv of their own.
+fn is_ours(folder: Path, entry: io.Entry) -> Bool {
+  if entry.stat.kind is not :file { return false }
+  file = File.all.first_where(each => each.file_name == entry.name) else return false
+  var start = List.filled(4096, u8(0))
+  size = io.open("{folder}/{file.file_name}").read_at(0, edit start)
+  start[..size].utf8_lossy().words().list().join(" ").starts_with(file.opening)
 }
 
 fn write(wired: Wiring, file: File, add: fn([u8]) fails error.Error) {
