@@ -9,6 +9,22 @@
 - **What makes a contact unconnected?** Here, only a cable that the description calls `unplugged`.
   If the other cables don't all fit, the program refuses, and doesn't choose which to leave out.
 - **Which analysis software reads the files?** SPEC.md names none, so the tables are plain CSV.
+- **Which risk should `--replace` take?** It swaps the whole folder, so a failed run leaves the old
+  files. But a file that someone else saves there just before the swap is lost, against rule 7. That
+  moment lasted about 10 ms for a thousand channels, and is longer on a slow disk. It could instead
+  delete its own files by name and then fill the empty folder. Then a file of any other name would
+  be safe, but a failed run could leave only some of the old files, or none.
+- **Is the output folder shared, or worked in?** Even an empty one is swapped for a new folder,
+  which doesn't keep the old one's group or the files' permissions, and being read-only doesn't
+  always stop that. A terminal that was in the folder, as with `--out "$PWD"`, sees nothing until
+  `cd "$PWD"`. Writing into the folder itself would avoid these, but a failed run could leave half
+  of its files.
+- **How large can an amplifier or an electrode be?** SPEC.md doesn't say, so a slip such as
+  `sockets=20000000` is accepted and takes over 2 GB, and a larger one runs out of memory. With a
+  limit, it would be reported as a mistake on its line.
+- **Should a long search for a fit give up?** It doesn't, because of rule 3, and prints nothing
+  while it works. README.md says when that's slow. It could stop after a set time, and say that it
+  doesn't know whether the cables fit.
 
 ## Rules that must always hold
 
@@ -48,3 +64,5 @@
   it also takes a folder that has only this program's files in it, and not the description. It knows
   them by their names and how they begin, so one that was edited below its header is still replaced.
   It looks before it writes the files, and again before it puts them in place.
+- A run that's killed can leave a hidden folder, `.partial-tree-of-NAME`, beside the output folder.
+  The next save to that folder removes it.

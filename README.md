@@ -71,7 +71,8 @@ S1 − (S1 + S2 + S3) / 3:
 - In every montage, only connected contacts that aren't faulty get weight, and each recipe's weights
   add up to exactly zero.
 - Files are written only by saving one whole folder, after a check of what's there, and the save
-  replaces a folder only if it's asked to. Passing `--replace` on to it is only tested.
+  replaces a folder that has anything in it only if it's asked to. Passing `--replace` on to it, what
+  the check refuses, and that it's made again just before the swap are only tested.
 
 **Where the proofs stop.** They start from the equipment as it was read, with its contacts placed
 and dealt to cables. They end at the channels, recipes and weights in memory, before any becomes
@@ -82,7 +83,8 @@ stays in its bank rests on this check.
 
 **Only tested,** against a separate model (src/model.tests) on random descriptions. These have
 tight banks, mixed cable sizes, ranges, several groups and both polarities.
-- Reading the description, including which contacts are faulty, unplugged or in a named group.
+- Reading the description, including which contacts are faulty, unplugged or in a named group,
+  and that comments and line ends don't change its meaning.
 - Placing each number by its corner and direction, and which cable it's on.
 - That a fit is found whenever there is one, and that cables stay in order when they can. The search
   is also compared with trying every arrangement, and given larger cases that are known to fit.
@@ -92,6 +94,7 @@ tight banks, mixed cable sizes, ranges, several groups and both polarities.
 
 **Only tested,** on chosen cases:
 - The messages for mistakes, and which folders the check refuses.
+- That no two recipes or channels have the same name.
 - That the folder holds one run's files, even after a kill, a power cut or two runs at once.
 
 **A known gap:** `--replace` checks the folder again once the new files are written, and then swaps
@@ -99,4 +102,5 @@ it for the new one. A file that someone puts there between those two steps is re
 folder. Without `--replace`, nothing is lost.
 
 A thousand channels take about a tenth of a second. Weight tables grow with the square of the
-channels, and fitting can take much longer if dozens of banks must be filled almost exactly.
+channels. Fitting can take much longer if a dozen or more banks of mixed sizes must be filled almost
+exactly: one case with 16 banks and ten sizes of cable takes 11 seconds.

@@ -18,7 +18,7 @@ cmp chart maps/plug-chart.txt
 refused in --out missing/maps
 [ ! -e missing ]
 
-# Neither a link to a folder nor the working folder is replaced.
+# Neither a link to a folder nor . is replaced.
 ln -s maps link
 refused other --out link --replace
 refused other --out link/ --replace
