@@ -2,13 +2,6 @@
 
 ## Open questions about the spec
 
-- **Which way round is an average recipe?** SPEC.md speaks of subtracting a contact's signal *from*
-  a group average. Most EEG software does the opposite, and the two differ in sign. The program
-  follows SPEC.md unless the description says `polarity contact-minus-average`, and each recipe's
-  name shows what it computes. Should the usual way be the default?
-- **What makes a contact unconnected?** Here, only a cable that the description calls `unplugged`.
-  If the other cables don't all fit, the program refuses, and doesn't choose which to leave out.
-- **Which analysis software reads the files?** SPEC.md names none, so the tables are plain CSV.
 - **Which risk should `--replace` take?** It swaps the whole folder, so a failed run leaves the old
   files. But a file that someone else saves there just before the swap is lost, against rule 7. That
   moment lasted about 10 ms for a thousand channels, and is longer on a slow disk. It could instead
@@ -22,9 +15,6 @@
 - **How large can an amplifier or an electrode be?** SPEC.md doesn't say, so a slip such as
   `sockets=20000000` is accepted and takes over 2 GB, and a larger one runs out of memory. With a
   limit, it would be reported as a mistake on its line.
-- **Should a long search for a fit give up?** It doesn't, because of rule 3, and prints nothing
-  while it works. README.md says when that's slow. It could stop after a set time, and say that it
-  doesn't know whether the cables fit.
 
 ## Rules that must always hold
 
@@ -39,6 +29,10 @@
 
 ## Other rules
 
+- The default polarity is `average-minus-contact`, although most EEG software uses the other.
+- If the cables can't all fit, the program refuses. Only `unplugged` leaves one out.
+- The search for a fit never gives up, however long it takes.
+- The tables are plain CSV, and not any one analysis program's format.
 - Cables are taken in the order they're listed, and each goes in the first bank that has room. If
   that fails, any of them may move to make a fit. So adding an electrode at the end moves no other
   cable unless room is tight, while unplugging a cable can move later ones.
