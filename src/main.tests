@@ -265,3 +265,25 @@ test "without --replace, a file is kept whenever it arrives" with scenarios {
 test "whatever fails, a first run leaves all of its files or none" with scenarios {
   with_description(ward, () => check_all_or_nothing("in --out maps"))
 }
+
+// More file operations than any run here makes.
+const past_the_end = 200
+
+// Runs the command once for each of its file operations, and calls `meddle` just before that one.
+// Returns none if the command ended first.
+fn run_interrupted(command: Str, meddle: concurrent fn()) -> CommandResult? {
+  operation = each(1..=past_the_end)
+  (outcome, meddled) =
+    sim.pause_at_file_operation(operation, 1m, () => run_command(command), _ => meddle())
+  if operation == past_the_end { expect meddled is none }
+  if meddled is none { none } else { outcome }
+}
+
+test "notes that are saved just before the new files appear survive --replace" with scenarios {
+  with_description(ward, () => {
+    expect run_command("in --out maps").exit_code == 0
+    _ = run_interrupted("in --out maps --replace", () => write_file("maps/notes.txt", "Check S2"))
+      else return
+    expect read_file("maps/notes.txt") == "Check S2"
+  })
+}
