@@ -1,4 +1,5 @@
 // These tests run the real main on a simulated machine.
+import io
 import sim
 import server/scenarios {
   CommandResult, check_all_or_nothing, check_concurrent, main_host, read_file, run_command,
@@ -285,5 +286,31 @@ test "notes that are saved just before the new files appear survive --replace" w
     _ = run_interrupted("in --out maps --replace", () => write_file("maps/notes.txt", "Check S2"))
       else return
     expect read_file("maps/notes.txt") == "Check S2"
+  })
+}
+
+type Start = no_folder | empty_folder | earlier_run
+
+// Sets up the folder `maps`. An earlier run differs from `ward`'s in every file.
+fn prepare(start: Start) {
+  write_file("other", "bank Z sockets=4\nstrip T contacts=2")
+  match start {
+    :no_folder => {}
+    :empty_folder =>
+      main_host().run_function(() => io.make_folders("maps") catch e { panic("{e}") })
+    :earlier_run => { expect run_command("other --out maps").exit_code == 0 }
+  }
+}
+
+test "files and folders of other names are kept, whenever they arrive" with scenarios {
+  with_description(ward, () => {
+    prepare(each(Start.all))
+    names = ["night1.edf", ".hidden", "channels.csv.bak", "old/channels.csv"]
+    outcome = run_interrupted("in --out maps {each("", "--replace")}", () => {
+      for name in names { write_file("maps/{name}", name) }
+    }) else return
+
+    expect outcome.exit_code is 0 | 2
+    for name in names { expect read_file("maps/{name}") == name }
   })
 }
