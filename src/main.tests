@@ -1,6 +1,8 @@
 // These tests run the real main on a simulated machine.
+import file_details
 import io
 import sim
+import unix
 import server/scenarios {
   CommandResult, check_all_or_nothing, check_concurrent, main_host, read_file, run_command,
   write_file,
@@ -312,5 +314,35 @@ test "files and folders of other names are kept, whenever they arrive" with scen
 
     expect outcome.exit_code is 0 | 2
     for name in names { expect read_file("maps/{name}") == name }
+  })
+}
+
+fn details(path: Path) -> unix.Metadata {
+  found =
+    main_host().run_function(() => file_details.metadata(path, false) catch e { panic("{e}") })
+  found else panic("there's no such file")
+}
+
+fn rights(found: unix.Metadata) -> (Int, Int, Int) { (found.user, found.group, found.mode) }
+
+test "a folder stays the same folder, and the files are like any new one there" with scenarios {
+  with_description(ward, () => {
+    prepare(each(:empty_folder, :earlier_run))
+    (mode, umask) = (each(0o700, 0o775, 0o2770, 0o3775), each(0o002, 0o027, 0o077))
+    main_host().edit_disk(disk => { disk.default_umask = umask })
+    main_host().run_function(() => {
+      file_details.chown("maps", each(0, 1000), 50) catch e { panic("{e}") }
+      file_details.chmod("maps", mode) catch e { panic("{e}") }
+    })
+
+    folder = details("maps")
+    outcome = run_command("in --out {each("maps", "maps/")} {each("", "--replace")}")
+    expect details("maps").is_same_file(folder) and rights(details("maps")) == rights(folder)
+    if outcome.stderr.contains("use --replace") { return }
+    expect outcome.exit_code == 0
+    write_file("maps/any", "")
+    for file in output.File.all {
+      expect rights(details("maps/{file.file_name}")) == rights(details("maps/any"))
+    }
   })
 }
