@@ -2,16 +2,6 @@
 
 ## Open questions about the spec
 
-- **Which risk should `--replace` take?** It swaps the whole folder, so a failed run leaves the old
-  files. But a file that someone else saves there just before the swap is lost, against rule 7. That
-  moment lasted about 10 ms for a thousand channels, and is longer on a slow disk. It could instead
-  delete its own files by name and then fill the empty folder. Then a file of any other name would
-  be safe, but a failed run could leave only some of the old files, or none.
-- **Is the output folder shared, or worked in?** Even an empty one is swapped for a new folder,
-  which doesn't keep the old one's group or the files' permissions, and being read-only doesn't
-  always stop that. A terminal that was in the folder, as with `--out "$PWD"`, sees nothing until
-  `cd "$PWD"`. Writing into the folder itself would avoid these, but a failed run could leave half
-  of its files.
 - **How large can an amplifier or an electrode be?** SPEC.md doesn't say, so a slip such as
   `sockets=20000000` is accepted and takes over 2 GB, and a larger one runs out of memory. With a
   limit, it would be reported as a mistake on its line.
@@ -25,7 +15,9 @@
    or wraps around a grid's edge.
 5. A faulty contact gets no weight.
 6. Each recipe's weights add up to exactly zero.
-7. My output folder never holds a mix of two runs' files, and nothing else of mine is overwritten.
+7. My output folder never holds a mix of two runs' files, or a half-written one under a real name.
+8. Saving never removes or changes a file of any other name, whenever it arrives, and my folder
+   stays the same folder.
 
 ## Other rules
 
@@ -54,9 +46,11 @@
 - A line ends at LF, CR LF, CR, or any of Unicode's other line breaks, such as a form feed.
 - An electrode is listed before any line that names it. Only the first mistake is reported.
 - A count is at most 2,147,483,647, which is only so that the arithmetic can't overflow.
-- `--out` takes a new or empty folder whose parent exists, and not `.` or a link. With `--replace`,
-  it also takes a folder that has only this program's files in it, and not the description. It knows
-  them by their names and how they begin, so one that was edited below its header is still replaced.
-  It looks before it writes the files, and again before it puts them in place.
-- A run that's killed can leave a hidden folder, `.partial-tree-of-NAME`, beside the output folder.
-  The next save to that folder removes it.
+- `--out` takes a new or empty folder whose parent exists, and not a link. `.` and `LINK/.` name the
+  folder itself. With `--replace`, it also takes a folder that has only this program's files in it,
+  and not the description. It knows them by their names and how they begin, so one that was edited
+  below its header is still replaced. It looks before it writes the files, and again before it puts
+  them in place.
+- A plain file that's named exactly as a draft is the program's, whatever it holds. A folder with
+  only drafts counts as empty.
+- A first run that fails while it writes leaves the folder that it made.

@@ -56,6 +56,25 @@ S1 − (S1 + S2 + S3) / 3:
     recipe,divisor,S1,S2,S3,unused.4
     S1-avg(S),3,2,-1,-1,0
 
+## The output folder
+
+The folder has to be new or empty, or with `--replace`, hold only an earlier run's files. It may be
+`.`. An existing folder stays the same folder, with its owner, group and permissions, and the files
+get the group and permissions of any new file there. A file or folder of another name is never
+removed or changed. If one arrives during a run, the run either finishes or refuses.
+
+A run writes its nine files as hidden drafts, `.chanmap-draft-NUMBER-NAME`, then removes the old
+files, and then gives the drafts their names.
+- A run that's refused before it starts writing changes nothing.
+- A failure while the drafts are written, such as a full disk, leaves all the old files.
+- **A run that fails or is killed while it puts the files in place may leave only some of the old
+  files, only some of the new, or none.** It never leaves both old and new, or a half-written file
+  under one of the nine names.
+- After any of those failures, running again with `--replace` gives exactly the nine files. It
+  removes any drafts that were left.
+- A second run waits for the first. Where the disk's locks don't reach it, as from another machine,
+  either run may exit with 2 instead.
+
 ## How sure it is
 
 **Proved,** for every description that's accepted:
@@ -70,9 +89,10 @@ S1 − (S1 + S2 + S3) / 3:
   are fewer than two. The common group is all the contacts, and an electrode's is its own.
 - In every montage, only connected contacts that aren't faulty get weight, and each recipe's weights
   add up to exactly zero.
-- Files are written only by saving one whole folder, after a check of what's there, and the save
-  replaces a folder that has anything in it only if it's asked to. Passing `--replace` on to it, what
-  the check refuses, and that it's made again just before the swap are only tested.
+- Saving removes only names that begin with `.chanmap-draft-` and, if it's asked to replace, the
+  nine files' names. It changes nothing in the folder until a check of what's there has passed. It
+  has no call that overwrites a file or sets an owner or permissions. Passing `--replace` on to it,
+  what the check refuses, and that it's made again before the old files go are only tested.
 
 **Where the proofs stop.** They start from the equipment as it was read, with its contacts placed
 and dealt to cables. They end at the channels, recipes and weights in memory, before any becomes
@@ -95,11 +115,11 @@ tight banks, mixed cable sizes, ranges, several groups and both polarities.
 **Only tested,** on chosen cases:
 - The messages for mistakes, and which folders the check refuses.
 - That no two recipes or channels have the same name.
-- That the folder holds one run's files, even after a kill, a power cut or two runs at once.
+- That the folder holds only one run's files, each of them whole, even after a kill, a power cut or
+  two runs at once, and the rest of what's said of the output folder above.
 
-**A known gap:** `--replace` checks the folder again once the new files are written, and then swaps
-it for the new one. A file that someone puts there between those two steps is removed with the old
-folder. Without `--replace`, nothing is lost.
+**A known gap:** `--replace` checks the old files again once the drafts are written, and then removes
+them by name. A file that someone saves over one of them between those two steps is removed too.
 
 A thousand channels take about a tenth of a second. Weight tables grow with the square of the
 channels. Fitting can take much longer if a dozen or more banks of mixed sizes must be filled almost

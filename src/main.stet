@@ -50,6 +50,7 @@ fn save(wired: wiring.Wiring, folder: cli.File, options: Options) {
   } catch e {
     fail Failure.bad_file(match e {
       output.Occupied(:not_a_folder) => "{name} isn't a folder"
+      output.Occupied(:is_a_link) => "{name} couldn't be saved: it's a link, and not a folder"
       output.Occupied(:has_earlier_run) =>
         "{name} has an earlier run's files; use --replace to replace them"
       output.Occupied(:has_other_file(other)) =>

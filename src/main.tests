@@ -4,8 +4,7 @@ import io
 import sim
 import unix
 import server/scenarios {
-  CommandResult, check_all_or_nothing, check_concurrent, main_host, read_file, run_command,
-  write_file,
+  CommandResult, check_concurrent, main_host, power_loss, read_file, run_command, write_file,
 }
 import ./model
 
@@ -197,14 +196,6 @@ test "the files of any run can be replaced" (seed: u64) with scenarios {
   })
 }
 
-test "whatever fails, the folder has the old run's files or the new one's" with scenarios {
-  with_description(ward, () => {
-    expect run_command("in --out maps").exit_code == 0
-    write_file("in", "{ward}\nunplugged G/1")
-    check_all_or_nothing("in --out maps --replace")
-  })
-}
-
 test "two runs at once act as if one ran after the other" with scenarios {
   with_description(ward, () => {
     write_file("other", "{ward}\nunplugged G/1")
@@ -212,11 +203,11 @@ test "two runs at once act as if one ran after the other" with scenarios {
   })
 }
 
-// Whether a run has begun the last of its files, in the hidden folder where it builds them.
+// Whether a run has begun the last of its drafts.
 fn has_reached_last_file() -> Bool {
   main_host().edit_disk(
     disk => disk.files.any(
-      (path, _) => path.contains(".partial-tree") and path.ends_with("/banks.svg")
+      (path, _) => path.contains(".chanmap-draft-") and path.ends_with("-banks.svg")
     )
   )
 }
@@ -225,7 +216,7 @@ test "a file that arrives while the tables are being written isn't lost" with sc
   with_description(ward, () => {
     first = run_command("in --out maps")
     write_file("in", "{ward}\nfaulty G1")
-    operation = each(1..=100)
+    operation = each(1..=160)
     (outcome, was_too_late) = sim.pause_at_file_operation(
       operation,
       1m,
@@ -236,7 +227,7 @@ test "a file that arrives while the tables are being written isn't lost" with sc
       },
     )
 
-    if operation == 100 { expect was_too_late == true }  // So no earlier moment was left out.
+    if operation == 160 { expect was_too_late == true }  // So no earlier moment was left out.
     if was_too_late == true { return }
     expect outcome
       == refusal(2, "maps holds night1.edf; choose a folder that's only for the output")
@@ -265,12 +256,8 @@ test "without --replace, a file is kept whenever it arrives" with scenarios {
   })
 }
 
-test "whatever fails, a first run leaves all of its files or none" with scenarios {
-  with_description(ward, () => check_all_or_nothing("in --out maps"))
-}
-
 // More file operations than any run here makes.
-const past_the_end = 200
+const past_the_end = 260
 
 // Runs the command once for each of its file operations, and calls `meddle` just before that one.
 // Returns none if the command ended first.
@@ -340,9 +327,48 @@ test "a folder stays the same folder, and the files are like any new one there" 
     expect details("maps").is_same_file(folder) and rights(details("maps")) == rights(folder)
     if outcome.stderr.contains("use --replace") { return }
     expect outcome.exit_code == 0
-    write_file("maps/any", "")
+    main_host().run_function(() => io.save("maps/any", "") catch e { panic("{e}") })
     for file in output.File.all {
       expect rights(details("maps/{file.file_name}")) == rights(details("maps/any"))
     }
+  })
+}
+
+// Each file in a folder, hidden or not, by its name.
+fn files_in(folder: Str) -> Map<Text, Text> {
+  main_host().edit_disk(disk => {
+    var found = Map<Text, Text>()
+    for path, contents in disk.files {
+      if path.strip_prefix("{folder}/") is some(name) { found[name] = contents.utf8_lossy() }
+    }
+
+    found
+  })
+}
+
+// The nine files that a description gives when nothing is in the way.
+fn files_of(description: Str) -> Map<Text, Text> {
+  expect run_command("{description} --out {description}-alone").exit_code == 0
+  files = files_in("{description}-alone")
+  expect files.size == 9
+  files
+}
+
+// Whether the files under the nine names in `maps` are whole, and all from just one of these runs.
+fn is_from_one_run(runs: [Map<Text, Text>]) -> Bool {
+  found = files_in("maps")
+  runs.any(run => run.all((name, text) => not found.has(name) or found[name] == text))
+}
+
+test "whatever fails, no file is mixed or half written, and --replace mends it" with scenarios {
+  with_description(ward, () => {
+    prepare(each(Start.all))
+    (earlier, wanted) = (files_of("other"), files_of("in"))
+    outcome = simulate(() => run_command("in --out maps --replace"))
+    expect is_from_one_run([earlier, wanted])
+    if outcome.exit_code != 0 { expect run_command("in --out maps --replace").exit_code == 0 }
+    expect files_in("maps") == wanted
+    power_loss()
+    expect files_in("maps") == wanted
   })
 }

@@ -1,9 +1,8 @@
-// Saves a run's files as one folder, which appears whole or not at all. Weights that were read
-// with another run's channel table would silently mix the wrong contacts.
-import error
-import file_trees
+// Saves a run's files in a folder that other people may share. It writes them all as hidden drafts,
+// removes the old files, and only then gives the drafts their names. Weights that were read with
+// another run's channel table would silently mix the wrong contacts.
+import file_details
 import io
-import system
 import ./bank_diagram
 import ./electrode_diagram
 import ./montage
@@ -25,63 +24,144 @@ pub table File      | file_name: Str                  | opening: Str {
 }
 
 // Why the folder that's already there can't be used.
-pub type Occupied = not_a_folder | has_earlier_run | has_other_file(Text)
+pub type Occupied = not_a_folder | is_a_link | has_earlier_run | has_other_file(Text)
 
-pub fn save(wired: Wiring, folder: Path, may_replace: Bool) {
-  // Files are written in just one way: as a whole folder, where nothing was found in the way, and
-  // over an old one only if that was asked for.
-  claim never uses files except [
-    io.stat,
-    io.list,
-    io.open,
-    io.File.read_at,
-    file_trees.save_tree_with,
-    file_trees.TreeWriter.add_file,
-  ]
-  claim before file_trees.save_tree_with(target, chosen, _) {
-    chosen.replace_target == may_replace and obstacle(target, may_replace) returned none
-  }
+// One run's file, under the name that it has until it's put in place.
+data Draft { run: Int, file: File }
 
-  if obstacle(folder, may_replace) is some(reason) { fail reason }
-  options = system.TreeOptions {
-    max_total_bytes: Size.largest(),
-    mode: 0o666,
-    allow_empty_target: true,
-    replace_target: may_replace,
-  }
+const draft_prefix = ".chanmap-draft-"
 
-  file_trees.save_tree_with(folder, options, tree => {
-    for file in File.all {
-      tree.add_file(file.file_name, fill: add => write(wired, file, add))
-    }
+fn Draft.name(self) -> Text { "{draft_prefix}{@run}-{@file.file_name}" }
 
-    // Large tables take many seconds to write, and someone may have used the folder since.
-    if obstacle(folder, may_replace) is some(reason) { fail reason }
-  })
+fn Draft.named(name: Str) -> Draft? {
+  (digits, rest) = (try name.strip_prefix(draft_prefix)).cut('-')
+  draft = Draft { run: try digits.to_int(), file: try File.named(try rest) }
+  if draft.name() == name { draft } else { none }
 }
 
-// Replacing a folder removes all that's in it, so it may hold only the files that a run writes.
-fn obstacle(folder: Path, may_replace: Bool) -> Occupied? {
-  found = try io.stat(folder)
-  if found.kind is not :folder { return :not_a_folder }
-  entries = io.list(folder)
-  for entry in entries {
-    if not is_ours(folder, entry) { return :has_other_file(entry.name) }
+fn File.named(name: Str) -> File? { File.all.first_where(file => file.file_name == name) }
+
+pub fn save(wired: Wiring, path: Path, may_replace: Bool) {
+  claim never uses files except [
+    files.read,
+    file_details.make_folder,
+    io.sync_parent,
+    io.Folder.open_to_edit,
+    io.Folder.lock,
+    io.Folder.create_new,
+    io.Folder.remove,
+    io.Folder.rename_new,
+    io.Folder.sync,
+    io.File.add,
+    io.File.sync,
+  ]
+
+  // Of those calls, only `remove` can take a file away. It gets a draft, or else one of the nine
+  // names if that was asked for.
+  claim before io.Folder.remove(_, name, _) {
+    name.starts_with(".chanmap-draft-")
+      or (may_replace and any file in File.all { name == file.file_name })
   }
 
-  if entries.is_empty() or may_replace { none } else { :has_earlier_run }
+  // Nothing in the folder changes unless it has passed the check.
+  claim before io.Folder.create_new(_, _) { replaceable_files(_, may_replace) returned _ }
+  claim before io.Folder.remove(_, _, _) { replaceable_files(_, may_replace) returned _ }
+  claim before io.Folder.rename_new(_, _, _) { replaceable_files(_, may_replace) returned _ }
+
+  folder = open_folder(path)
+  _turn = wait_for_turn(folder)
+  _ = replaceable_files(folder, may_replace)
+  run = Random.below(Int.max_value())
+  {
+    // A killed run's drafts may hold the room that this one needs.
+    remove_drafts(folder, draft => draft.run != run)
+    for file in File.all { write_draft(wired, folder, Draft { run, file }) }
+    put_in_place(folder, run, may_replace)
+  } catch e {
+    remove_drafts(folder, draft => draft.run == run) catch _ {}  // The next run removes the rest.
+    match e {
+      Occupied(reason) => fail reason
+      io.Error(reason) => fail reason.error()
+    }
+  }
+}
+
+fn open_folder(path: Path) -> io.Folder {
+  if io.stat_no_follow(path) is some(found) {
+    if found.kind is :link { fail Occupied.is_a_link }
+    if found.kind is not :folder { fail Occupied.not_a_folder }
+  } else {
+    file_details.make_folder(path, 0o777, durable: false) catch e {
+      if e.reason is not :exists { fail e.error() }  // Another run may have just made it.
+    }
+  }
+
+  io.sync_parent(path)  // The run that made it may have been killed before it got here.
+  io.Folder.open_to_edit(path)
+}
+
+// Returns none on a disk that has no locks.
+fn wait_for_turn(folder: io.Folder) -> io.Lock? {
+  folder.lock() catch io.Error { reason: :unsupported, .. } { return none }
+}
+
+fn write_draft(wired: Wiring, folder: io.Folder, draft: Draft) {
+  out = folder.create_new(draft.name(), replacing: none)
+  write(wired, draft.file, piece => out.add(piece))
+  out.sync()
+}
+
+fn put_in_place(folder: io.Folder, run: Int, may_replace: Bool) {
+  // On a network disk, the lock may not keep out another machine's run. Once its drafts are gone it
+  // can put nothing more in place, so this has to come before the old files are listed.
+  remove_drafts(folder, draft => draft.run != run)
+
+  // Large tables take many seconds to write, and someone may have used the folder since.
+  for file in replaceable_files(folder, may_replace) {
+    folder.remove(file.file_name, durable: false)
+  }
+
+  folder.sync()  // Otherwise a power cut could bring an old file back among the new ones.
+  for file in File.all {
+    folder.rename_new(Draft { run, file }.name(), file.file_name, durable: false)
+  }
+
+  folder.sync()
+}
+
+fn remove_drafts(folder: io.Folder, is_unwanted: fn(Draft) -> Bool) {
+  for name in folder.list_names() {
+    if Draft.named(name) is some(draft) and is_unwanted(draft) {
+      folder.remove(name, durable: false)
+    }
+  }
+}
+
+// Returns the earlier run's files. Fails if they may not be replaced, or if the folder has anything
+// that no run wrote.
+fn replaceable_files(folder: io.Folder, may_replace: Bool) -> List<File> {
+  var found = List<File>()
+  for entry in folder.list() {
+    if entry.stat.kind is not :file { fail Occupied.has_other_file(entry.name) }
+    if File.named(entry.name) is some(file) and is_ours(folder, file) {
+      found.push(file)
+    } else if Draft.named(entry.name) is none {
+      fail Occupied.has_other_file(entry.name)
+    }
+  }
+
+  if not found.is_empty() and not may_replace { fail Occupied.has_earlier_run }
+  found
 }
 
 // A name isn't enough to go by, since staff may well have a channels.csv of their own.
-fn is_ours(folder: Path, entry: io.Entry) -> Bool {
-  if entry.stat.kind is not :file { return false }
-  file = File.all.first_where(each => each.file_name == entry.name) else return false
+fn is_ours(folder: io.Folder, file: File) -> Bool {
   var start = List.filled(4096, u8(0))
-  size = io.open("{folder}/{file.file_name}").read_at(0, edit start)
+  size = folder.open(file.file_name).read_at(0, edit start)
   start[..size].utf8_lossy().words().list().join(" ").starts_with(file.opening)
 }
 
-fn write(wired: Wiring, file: File, add: fn([u8]) fails error.Error) {
+fn write(wired: Wiring, file: File, add: fn([u8]) fails io.Error) {
   listed = wired.equipment
   match file {
     :plug_chart => add(plug_chart.text(wired))

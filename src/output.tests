@@ -5,7 +5,7 @@ import ./model { Disc, Seat, Team, Ward, span }
 
 // Files are looked up by name, since that's how a user tells them apart.
 pub fn contents(wired: Wiring, name: Str) -> Text {
-  file = File.all.first_where(each => each.file_name == name) else panic("there's no such file")
+  file = File.named(name) else panic("there's no such file")
   var bytes = List<u8>()
   write(wired, file, piece => bytes.extend(piece))
   bytes.into_text() else panic("the file isn't UTF-8")

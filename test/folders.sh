@@ -18,14 +18,12 @@ cmp chart maps/plug-chart.txt
 refused in --out missing/maps
 [ ! -e missing ]
 
-# Neither a link to a folder nor . is replaced.
+# A link to a folder is refused, and so is . when it holds the description.
 ln -s maps link
 refused other --out link --replace
 refused other --out link/ --replace
 [ -L link ]
-mkdir empty
-(cd empty && refused ../in --out . --replace)
-[ -z "$(ls -A empty)" ]
+refused in --out . --replace
 
 # A hidden file isn't the program's, and nor is a link that has one of its files' names.
 echo notes > maps/.notes
