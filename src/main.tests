@@ -2,6 +2,7 @@
 import file_details
 import io
 import sim
+import tasks
 import unix
 import server/scenarios {
   CommandResult, check_concurrent, main_host, power_loss, read_file, run_command, write_file,
@@ -370,5 +371,126 @@ test "whatever fails, no file is mixed or half written, and --replace mends it" 
     expect files_in("maps") == wanted
     power_loss()
     expect files_in("maps") == wanted
+  })
+}
+
+test "a disk that fills up as the drafts are written leaves just the old files" with scenarios {
+  with_description(ward, () => {
+    prepare(:earlier_run)
+    earlier = files_in("maps")
+    needed = files_of("in").values().sum(text => text.size)
+    room = (needed - 1) * each(0..=50) / 50
+    main_host().edit_disk(disk => { disk.free_bytes = room })
+    expect run_command("in --out maps --replace")
+      == refusal(2, "maps couldn't be saved: the disk is full")
+    expect files_in("maps") == earlier
+  })
+}
+
+const other_draft = "maps/.chanmap-draft-7-channels.csv"
+
+test "some of a run's files can be replaced, and its drafts need no --replace" with scenarios {
+  with_description("bank A sockets=4\nstrip S contacts=4\n", () => {
+    (path, contents, option) = each(
+      ("maps/weights-bipolar.csv", "recipe,divisor,T1,T2\nT1-T2,1,1,-1\n", "--replace"),
+      (other_draft, "chan", ""),
+    )
+    write_file(path, contents)
+    chart =
+      "Bank  Sockets  Channels  Cable  Contacts  Notes\nA     1..4     1..4      S/1    S1..4\n"
+    expect run_command("in --out maps {option}") == CommandResult { stdout: chart }
+    expect files_in("maps") == files_of("in")
+  })
+}
+
+test "a name that's only like a draft's is refused, and then nothing changes" with scenarios {
+  with_description(ward, () => {
+    prepare(:earlier_run)
+    write_file(other_draft, "chan")
+    path = each(
+      "notes.txt",
+      ".chanmap-draft-",
+      ".chanmap-draft-channels.csv",
+      ".chanmap-draft-7-notes.txt",
+      ".chanmap-draft-07-banks.svg",
+      ".chanmap-draft-7-banks.svg.bak",
+      ".chanmap-draft-7-banks.svg/notes.txt",
+    )
+    write_file("maps/{path}", "Check S2 again.\n")
+    earlier = files_in("maps")
+    expect run_command("in --out maps --replace")
+      == refusal(2, "maps holds {path.cut('/').0}; choose a folder that's only for the output")
+    expect files_in("maps") == earlier
+  })
+}
+
+test "--out . is refused if it holds the description" with scenarios {
+  with_description(ward, () => {
+    expect run_command("in --out . --replace")
+      == refusal(2, ". holds the description; choose a folder that's only for the output")
+  })
+}
+
+test "someone's own channels.csv is kept, whenever it arrives in a first run" with scenarios {
+  with_description(ward, () => {
+    _ = run_interrupted(
+      "in --out maps {each("", "--replace")}",
+      () => write_file("maps/channels.csv", "name,impedance\n"),
+    ) else return
+    expect read_file("maps/channels.csv") == "name,impedance\n"
+  })
+}
+
+test "without --replace, the second of two runs at once is refused" with scenarios {
+  with_description(ward, () => {
+    prepare(each(:no_folder, :empty_folder))
+    check_concurrent("in --out maps", "other --out maps")
+  })
+}
+
+test "runs at once never mix their files, even if no lock keeps them apart" with scenarios {
+  with_description(ward, () => {
+    prepare(each(:no_folder, :earlier_run))
+    write_file("third", "bank Y sockets=5\nstrip U contacts=3")
+    descriptions = ["in", "other", "third"]
+    runs = descriptions.map(name => files_of(name))
+    has_locks = each(true, false)
+    main_host().edit_disk(disk => { disk.has_flock = has_locks })
+    codes = simulate(only: [:slow], () => tasks.map_index(3, index => {
+      code = run_command("{descriptions[index]} --out maps --replace").exit_code
+      expect is_from_one_run(runs)
+      code
+    }))
+
+    expect codes.all(code => code is 0 | 2)
+    if has_locks { expect codes == [0, 0, 0] and runs.has(files_in("maps")) }
+  })
+}
+
+test "with no locks, a run that's overtaken adds nothing to the other's files" with scenarios {
+  with_description(ward, () => {
+    prepare(each(:no_folder, :earlier_run))
+    main_host().edit_disk(disk => { disk.has_flock = false })
+    runs = [files_of("in"), files_of("other")]
+    outcome = run_interrupted("in --out maps --replace", () => {
+      expect run_command("other --out maps --replace").exit_code == 0
+      expect files_in("maps") == runs[1]
+    }) else return
+
+    expect is_from_one_run(runs)
+    expect outcome.exit_code == 2 or runs.has(files_in("maps"))
+  })
+}
+
+// If it stayed, its run could put it in place among this one's files.
+test "a draft that another machine adds while the tables are written is removed" with scenarios {
+  with_description(ward, () => {
+    outcome = run_interrupted("in --out maps", () => {
+      if not has_reached_last_file() and read_file("maps/banks.svg") is none {
+        write_file(other_draft, "chan")
+      }
+    }) else return
+
+    expect outcome.exit_code == 0 and files_in("maps") == files_of("in")
   })
 }
