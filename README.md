@@ -93,6 +93,9 @@ files, and then gives the drafts their names.
   nine files' names. It changes nothing in the folder until a check of what's there has passed. It
   has no call that overwrites a file or sets an owner or permissions. Passing `--replace` on to it,
   what the check refuses, and that it's made again before the old files go are only tested.
+- No draft gets a real name if a write or a removal has failed, or hasn't yet been followed by a
+  sync, and nothing is written once one has. That the right files are written, removed and synced is
+  only tested.
 
 **Where the proofs stop.** They start from the equipment as it was read, with its contacts placed
 and dealt to cables. They end at the channels, recipes and weights in memory, before any becomes

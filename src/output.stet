@@ -68,6 +68,22 @@ pub fn save(wired: Wiring, path: Path, may_replace: Bool) {
   claim before io.Folder.remove(_, _, _) { replaceable_files(_, may_replace) returned _ }
   claim before io.Folder.rename_new(_, _, _) { replaceable_files(_, may_replace) returned _ }
 
+  // A draft gets its name only if every write and removal has worked and been followed by a sync,
+  // and nothing is written after that.
+  claim before io.Folder.rename_new(_, _, _) {
+    after io.File.add(_, _) returned _ { io.File.sync returned _ }
+  }
+
+  claim before io.Folder.rename_new(_, _, _) {
+    after io.Folder.remove(_, _, _) returned _ { io.Folder.sync returned _ }
+  }
+
+  claim before io.Folder.rename_new(_, _, _) {
+    io.File.add never failed and io.File.sync never failed and io.Folder.remove never failed
+  }
+
+  claim before io.File.add(_, _) { io.Folder.rename_new never called }
+
   folder = open_folder(path)
   _turn = wait_for_turn(folder)
   _ = replaceable_files(folder, may_replace)
