@@ -494,3 +494,50 @@ test "a draft that another machine adds while the tables are written is removed"
     expect outcome.exit_code == 0 and files_in("maps") == files_of("in")
   })
 }
+
+test "a slip in a size is a mistake on its line, and nothing is charted or saved" with scenarios {
+  grid = "first=top-left along=rows\nunplugged G/1\n"
+  (text, message) = each(
+    (
+      "bank A sockets=8192\nstrip S contacts=4\nbank B sockets=1\n",
+      "in:3: B brings the sockets to 8,193 in all, but the limit is 8,192",
+    ),
+    (
+      "bank A sockets=8\nstrip S contacts=5\ngrid G rows=89 columns=92 {grid}",
+      "in:3: G brings the contacts to 8,193 in all, but the limit is 8,192",
+    ),
+    (
+      "bank A sockets=8\nstrip S contacts=4\ngrid G rows=8000 columns=8000 {grid}",
+      "in:3: G brings the contacts to 64,000,004 in all, but the limit is 8,192",
+    ),
+    (
+      "bank A sockets=2147483647\nstrip S contacts=4\n",
+      "in:1: sockets must be a whole number from 1 to 8,192, not '2147483647'",
+    ),
+  )
+
+  with_description(text, () => {
+    expect run_command(each("in", "in --out maps")) == refusal(1, message)
+    expect not main_host().edit_disk(disk => disk.is_folder("maps"))
+  })
+}
+
+test "exactly 8,192 sockets and contacts are accepted" with scenarios {
+  text = """
+    bank A sockets=8
+    bank B sockets=8184
+    strip S contacts=4 cables=8
+    grid G rows=89 columns=92 first=top-left along=rows
+    unplugged G/1
+    """
+  chart = """
+    Bank  Sockets  Channels  Cable    Contacts  Notes
+    A     1..8     1..8      S/1      S1..4     4 spare pins at the end
+
+    B     1..8184  9..8192   (empty)
+
+    -     -        -         G/1      G1..8188  leave unplugged
+
+    """
+  with_description(text, () => { expect run_command("in") == CommandResult { stdout: chart } })
+}
