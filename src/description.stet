@@ -13,6 +13,12 @@ data Problem { message: Text }
 fn problem(take message: Text) -> Problem { Problem { message } }
 
 pub fn parse(text: Str) -> Equipment {
+  // Nothing that's accepted is too large to work with.
+  claim if succeeds { result.banks.sum(bank => bank.sockets) <= 8192 }
+  claim if succeeds {
+    result.electrodes.sum(electrode => electrode.layout.rows * electrode.layout.columns) <= 8192
+  }
+
   var listed = Equipment {}
   for index, line in with_plain_line_ends(text.trim_prefix("\u{feff}")).lines() {
     // A # inside a word, as in G#5, is a slip, and mustn't hide the rest of the line.

@@ -218,3 +218,58 @@ test "a stray character in a word never hides the rest of its line" {
     }
   }
 }
+
+// Most sizes are a part of what's left, and the rest just reach the limit or just pass it.
+fn random_size(used: Int, edit rng: random.Rng) -> Int {
+  left = 8192 - used
+  max(1, if rng.below(4) == 0 { left + rng.below(2) } else { rng.below(left + 1) })
+}
+
+test "the first line that takes a total past 8,192 is refused, and no other is" (seed: u64) {
+  var rng = random.new(seed), sockets = 8, contacts = 6
+  var text = "bank A sockets=8\nstrip S contacts=6\n"
+  while sockets <= 8192 and contacts <= 8192 {
+    expect parse(text).banks.sum(bank => bank.sockets) == sockets
+    name = "N{text.lines().size}x"
+    if rng.below(2) == 0 {
+      size = random_size(sockets, edit rng)
+      text += "bank {name} sockets={size}\n"
+      sockets += size
+      continue
+    }
+
+    rows = 1 + rng.below(3)
+    columns = random_size(contacts, edit rng).ceil_div(rows)
+    text += if rows == 1 {
+      "strip {name} contacts={columns}"
+    } else {
+      "grid {name} rows={rows} columns={columns} first=top-left along=rows"
+    }
+
+    // Spare pins don't count, while faulty and unplugged contacts do.
+    text += ["\n", " cables=100\n", " cables=2147483647\n"][rng.below(3)]
+    contacts += rows * columns
+    if contacts <= 8192 and rng.below(2) == 0 { text += "faulty {name}\nunplugged {name}/1\n" }
+  }
+
+  _ = parse("{text}bank Z sockets=1") catch mistake {
+    expect mistake.line == text.lines().size and mistake.message.contains("8,192")
+    return
+  }
+
+  panic("the description was accepted")
+}
+
+test "the message gives the limit, however large the number was" {
+  size = each("8193", "2147483647", "2147483648", "9223372036854775808", "18446744073709551617")
+  rest = "first=top-left along=rows"
+  line = each(
+    "bank B sockets={size}",
+    "strip T contacts={size}",
+    "grid G rows={size} columns=1 {rest}",
+    "grid G rows=1 columns={size} {rest}",
+    "grid G rows={size} columns={size} {rest}",
+  )
+
+  expect complaint(line).contains("8,192")
+}
