@@ -1,11 +1,5 @@
 # Notes
 
-## Open questions about the spec
-
-- **How large can an amplifier or an electrode be?** SPEC.md doesn't say, so a slip such as
-  `sockets=20000000` is accepted and takes over 2 GB, and a larger one runs out of memory. With a
-  limit, it would be reported as a mistake on its line.
-
 ## Rules that must always hold
 
 1. Each connected contact has exactly one channel, and no two contacts share one.
@@ -18,6 +12,7 @@
 7. My output folder never holds a mix of two runs' files, or a half-written one under a real name.
 8. Saving never removes or changes a file of any other name, whenever it arrives, and my folder
    stays the same folder.
+9. A description that's too large is refused on its line, and never crashes the program.
 
 ## Other rules
 
@@ -45,7 +40,7 @@
   No electrode or group can be called `all`, in any case, since that's the common average's name.
 - A line ends at LF, CR LF, CR, or any of Unicode's other line breaks, such as a form feed.
 - An electrode is listed before any line that names it. Only the first mistake is reported.
-- A count is at most 2,147,483,647, which is only so that the arithmetic can't overflow.
+- A cable's size is at most 2,147,483,647, which is only so that the arithmetic can't overflow.
 - `--out` takes a new or empty folder whose parent exists, and not a link. `.` and `LINK/.` name the
   folder itself. With `--replace`, it also takes a folder that has only this program's files in it,
   and not the description. It knows them by their names and how they begin, so one that was edited

@@ -36,6 +36,10 @@ or a file that can't be read or saved.
 | `group` | A name, and then contacts to average together. |
 | `polarity` | The sign of average recipes: `average-minus-contact` (the default), or `contact-minus-average`, **which is what most EEG software expects**. |
 
+All the banks together may have at most 8,192 sockets. All the electrodes together may have at most
+8,192 contacts, counting faulty and unplugged ones, but not spare pins. The line that takes either
+total past its limit is reported as a mistake.
+
 ## The files
 
 | File | What it has |
@@ -78,6 +82,7 @@ files, and then gives the drafts their names.
 ## How sure it is
 
 **Proved,** for every description that's accepted:
+- It has at most 8,192 sockets and 8,192 contacts.
 - Each connected contact has exactly one channel, an unplugged one has none, and no socket is used
   twice.
 - Every socket has a channel, used or not, and the channels run through the banks in order.
@@ -108,6 +113,7 @@ stays in its bank rests on this check.
 tight banks, mixed cable sizes, ranges, several groups and both polarities.
 - Reading the description, including which contacts are faulty, unplugged or in a named group,
   and that comments and line ends don't change its meaning.
+- That the line that passes a limit is the one refused, and that one that just reaches it isn't.
 - Placing each number by its corner and direction, and which cable it's on.
 - That a fit is found whenever there is one, and that cables stay in order when they can. The search
   is also compared with trying every arrangement, and given larger cases that are known to fit.

@@ -4,6 +4,9 @@ import ./equipment {
 }
 import ./layout { Axis, Corner, Count, Layout, max_count }
 
+// The most sockets in all the banks, and the most contacts on all the electrodes.
+const max_total = 8192
+
 // The first thing that's wrong with a description. It has no line if it concerns the whole text.
 pub data Mistake { line: Int?, message: Text }
 
@@ -12,12 +15,14 @@ data Problem { message: Text }
 
 fn problem(take message: Text) -> Problem { Problem { message } }
 
+spec fn contacts_in(electrodes: [Electrode]) -> Int {
+  electrodes.sum(electrode => electrode.layout.rows * electrode.layout.columns)
+}
+
 pub fn parse(text: Str) -> Equipment {
   // Nothing that's accepted is too large to work with.
   claim if succeeds { result.banks.sum(bank => bank.sockets) <= 8192 }
-  claim if succeeds {
-    result.electrodes.sum(electrode => electrode.layout.rows * electrode.layout.columns) <= 8192
-  }
+  claim if succeeds { contacts_in(result.electrodes) <= 8192 }
 
   var listed = Equipment {}
   for index, line in with_plain_line_ends(text.trim_prefix("\u{feff}")).lines() {
@@ -51,6 +56,10 @@ fn with_plain_line_ends(text: Str) -> Text {
 }
 
 fn add_statement(edit listed: Equipment, keyword: Str, words: [Str]) {
+  claim if succeeds and contacts_in((old listed).electrodes) <= 8192 {
+    contacts_in(listed.electrodes) <= 8192
+  }
+
   match keyword {
     "bank" => add_bank(edit listed, words)
     "strip" => add_strip(edit listed, words)
@@ -72,7 +81,15 @@ fn add_bank(edit listed: Equipment, words: [Str]) {
   }
 
   settings = Settings.read(words[1..], ["sockets"])
-  listed.banks.push(Bank { name, sockets: settings.count("sockets") })
+  sockets = settings.count("sockets")
+  check_total(name, "sockets", listed.banks.sum(bank => bank.sockets) + sockets)
+  listed.banks.push(Bank { name, sockets })
+}
+
+fn check_total(name: Str, what: Str, total: Int) {
+  if total <= max_total { return }
+  limit = max_total.with_commas()
+  fail problem("{name} brings the {what} to {total.with_commas()} in all, but the limit is {limit}")
 }
 
 fn add_strip(edit listed: Equipment, words: [Str]) {
@@ -85,7 +102,7 @@ fn add_strip(edit listed: Equipment, words: [Str]) {
     first: if is_reversed { :top_right } else { :top_left },
   }
 
-  listed.electrodes.push(new_electrode(name, :strip, sheet, settings))
+  add_electrode(edit listed, name, :strip, sheet, settings)
 }
 
 // A grid's corner and direction have no defaults, since a wrong guess would pair the wrong
@@ -101,18 +118,22 @@ fn add_grid(edit listed: Equipment, words: [Str]) {
     snakes: settings.has("snake") and settings.choice("snake", ["yes", "no"]) == 0,
   }
 
-  listed.electrodes.push(new_electrode(name, :grid, sheet, settings))
+  add_electrode(edit listed, name, :grid, sheet, settings)
 }
 
-fn new_electrode(name: Str, kind: Kind, sheet: Layout, settings: Settings) -> Electrode {
-  contacts = Count.of(sheet.contacts()) else fail problem("{name} has too many contacts to count")
+fn add_electrode(edit listed: Equipment, name: Str, kind: Kind, sheet: Layout, settings: Settings) {
+  claim if succeeds { contacts_in(listed.electrodes) <= 8192 }
+
+  contacts = sheet.contacts()
+  others = listed.electrodes.sum(electrode => electrode.layout.contacts())
+  check_total(name, "contacts", others + contacts)
   cable_sizes: CableSizes = if settings.has("cables") {
     read_cable_sizes(settings.text("cables"), contacts)
   } else {
     [contacts]
   }
 
-  Electrode { name, kind, layout: sheet, cable_sizes }
+  listed.electrodes.push(Electrode { name, kind, layout: sheet, cable_sizes })
 }
 
 fn read_cable_sizes(text: Str, contacts: Count) -> CableSizes {
@@ -134,9 +155,12 @@ fn read_cable_sizes(text: Str, contacts: Count) -> CableSizes {
   sizes
 }
 
-fn read_count(what: Str, text: Str) -> Count {
-  if text.parse_digits(10) is some(number) and Count.of(number) is some(count) { return count }
-  fail problem("{what} must be a whole number from 1 to {max_count.with_commas()}, not '{text}'")
+fn read_count(what: Str, text: Str, most: Count = max_count) -> Count {
+  if text.parse_digits(10) is some(number) and Count.of(number) is some(count) and count <= most {
+    return count
+  }
+
+  fail problem("{what} must be a whole number from 1 to {most.with_commas()}, not '{text}'")
 }
 
 // Names are kept this plain so that labels are safe in any table or analysis program.
@@ -195,6 +219,8 @@ fn set_polarity(edit listed: Equipment, words: [Str]) {
 }
 
 fn unplug(edit listed: Equipment, words: [Str]) {
+  claim contacts_in(listed.electrodes) == contacts_in((old listed).electrodes)
+
   if words.is_empty() { fail problem("expected cables, such as G/2") }
   for word in words {
     (name, some(digits)) =
@@ -276,7 +302,7 @@ fn Settings.has(self, key: Str) -> Bool { @values.has(key) }
 
 fn Settings.text(self, key: Str) -> Text { @values.get(key) else fail problem("{key}= is missing") }
 
-fn Settings.count(self, key: Str) -> Count { read_count(key, @text(key)) }
+fn Settings.count(self, key: Str) -> Count { read_count(key, @text(key), max_total) }
 
 // Returns the position of the key's value among the choices.
 fn Settings.choice(self, key: Str, choices: [Str]) -> Size {

@@ -81,9 +81,11 @@ test "refuses settings that are unknown, repeated or missing" {
 test "refuses numbers that are out of range" {
   text = each("0", "-1", "", "4.0", "2147483648", "99999999999999999999999")
   expect complaint("bank B sockets={text}")
-    == "sockets must be a whole number from 1 to 2,147,483,647, not '{text}'"
+    == "sockets must be a whole number from 1 to 8,192, not '{text}'"
   expect complaint("grid G rows=2147483647 columns=2147483647 first=top-left along=rows")
-    == "G has too many contacts to count"
+    == "rows must be a whole number from 1 to 8,192, not '2147483647'"
+  expect complaint("strip T contacts=4 cables={text}")
+    == "a cable's size must be a whole number from 1 to 2,147,483,647, not '{text}'"
 }
 
 test "listed cables have to match the contacts" {

@@ -539,5 +539,7 @@ test "exactly 8,192 sockets and contacts are accepted" with scenarios {
     -     -        -         G/1      G1..8188  leave unplugged
 
     """
-  with_description(text, () => { expect run_command("in") == CommandResult { stdout: chart } })
+  with_description(text, () => {
+    expect run_command("in") == CommandResult { stdout: chart, stderr: warning("G") }
+  })
 }

@@ -115,7 +115,6 @@ pub fn Misfit.message(self) -> Text {
 pub fn connect(take listed: Equipment) -> Wiring {
   claim if succeeds { identical(result.equipment, old listed) }
 
-  // This comes before the cables are listed, since a mistyped size could mean a billion of them.
   pins = listed.electrodes.sum(electrode => electrode.pins())
   sockets = listed.banks.sum(bank => bank.sockets)
   if pins > sockets { fail Misfit.too_few_sockets(pins, sockets) }

@@ -36,7 +36,7 @@ test "says why the cables don't fit" {
 
 test "a wildly mistyped size is refused at once" {
   expect sockets_of(
-    "bank A sockets=8\nstrip S contacts=2000000000 cables=1"
+    "bank A sockets=8\nstrip S contacts=1 cables=2000000000"
   ) fails :too_few_sockets(2_000_000_000, 8)
 }
 
