@@ -1,5 +1,5 @@
 #!/bin/sh
-# Runs the built program, $PROGRAM, in an empty folder: the README's example, then a large amplifier.
+# Runs the built program, $PROGRAM, in an empty folder: the README's example, then large amplifiers.
 set -eu
 
 example="$(dirname "$0")/../examples/ward.txt"
@@ -49,3 +49,11 @@ same "$(grep -c ',good,' large/channels.csv)" 1008
 same "$(cut -d, -f4,6 large/channels.csv | sed 1d | sort -u | wc -l | tr -d ' ')" 64
 check_weights large bipolar 1600
 check_weights large common-average 1008
+
+# The most sockets and contacts that a description may have.
+printf 'bank A sockets=8192\ngrid G rows=64 columns=128 first=top-left along=rows\n' > largest.txt
+"$PROGRAM" largest.txt --out largest > /dev/null
+same "$(grep -c ',good,' largest/channels.csv)" 8192
+same "$(grep -c '^G' largest/weights-bipolar.csv)" 16192
+same "$(grep -c '^avg' largest/weights-common-average.csv)" 8192
+rm -r largest
