@@ -9,7 +9,8 @@
    or wraps around a grid's edge.
 5. A faulty contact gets no weight.
 6. Each recipe's weights add up to exactly zero.
-7. My output folder never holds a mix of two runs' files, or a half-written one under a real name.
+7. My output folder never holds a mix of two runs' files, or a half-written one under a real name,
+   and nothing else of mine is overwritten.
 8. Saving never removes or changes a file of any other name, whenever it arrives, and my folder
    stays the same folder.
 9. A description that's too large is refused on its line, and never crashes the program.

@@ -102,9 +102,10 @@ files, and then gives the drafts their names.
   sync, and nothing is written once one has. That the right files are written, removed and synced is
   only tested.
 
-**Where the proofs stop.** They start from the equipment as it was read, with its contacts placed
-and dealt to cables. They end at the channels, recipes and weights in memory, before any becomes
-text. They'd also hold if every description were refused, so that side is left to tests.
+**Where the proofs stop.** Those about channels and montages start from the equipment as it was read,
+with its contacts placed and dealt to cables. They end at the channels, recipes and weights in memory,
+before any becomes text. All the proofs would also hold if every description were refused, so that
+side is left to tests.
 
 **Checked on every run:** no bank is given more pins than it has sockets. The proof that a cable
 stays in its bank rests on this check.
@@ -131,5 +132,6 @@ tight banks, mixed cable sizes, ranges, several groups and both polarities.
 them by name. A file that someone saves over one of them between those two steps is removed too.
 
 A thousand channels take about a tenth of a second. Weight tables grow with the square of the
-channels. Fitting can take much longer if a dozen or more banks of mixed sizes must be filled almost
-exactly: one case with 16 banks and ten sizes of cable takes 11 seconds.
+channels, so 8,192 take about 5 seconds and 500 MB of disk. With `--replace`, the disk needs room for
+both the old files and the new. Fitting can take much longer if a dozen or more banks of mixed sizes
+must be filled almost exactly: one case with 16 banks and ten sizes of cable takes 11 seconds.
