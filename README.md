@@ -96,8 +96,8 @@ files, and then gives the drafts their names.
   add up to exactly zero.
 - Saving removes only names that begin with `.chanmap-draft-` and, if it's asked to replace, the
   nine files' names. It changes nothing in the folder until a check of what's there has passed. It
-  has no call that overwrites a file or sets an owner or permissions. Passing `--replace` on to it,
-  what the check refuses, and that it's made again before the old files go are only tested.
+  has no call that overwrites a file. Passing `--replace` on to it, what the check refuses, that
+  it's made again before the old files go, and owners and permissions are only tested.
 - No draft gets a real name if a write or a removal has failed, or hasn't yet been followed by a
   sync, and nothing is written once one has. That the right files are written, removed and synced is
   only tested.
@@ -114,7 +114,6 @@ stays in its bank rests on this check.
 tight banks, mixed cable sizes, ranges, several groups and both polarities.
 - Reading the description, including which contacts are faulty, unplugged or in a named group,
   and that comments and line ends don't change its meaning.
-- That the line that passes a limit is the one refused, and that one that just reaches it isn't.
 - Placing each number by its corner and direction, and which cable it's on.
 - That a fit is found whenever there is one, and that cables stay in order when they can. The search
   is also compared with trying every arrangement, and given larger cases that are known to fit.
@@ -122,7 +121,8 @@ tight banks, mixed cable sizes, ranges, several groups and both polarities.
   the neighbor table, and the labels, lines and colors of both diagrams.
 - The warnings about averages.
 
-**Only tested,** on chosen cases:
+**Only tested,** on chosen or random cases:
+- That the line that passes a limit is the one refused, and that one that just reaches it isn't.
 - The messages for mistakes, and which folders the check refuses.
 - That no two recipes or channels have the same name.
 - That the folder holds only one run's files, each of them whole, even after a kill, a power cut or
