@@ -14,6 +14,9 @@
 8. Saving never removes or changes a file of any other name, whenever it arrives, and my folder
    stays the same folder.
 9. A description that's too large is refused on its line, and never crashes the program.
+10. A fixed cable that's plugged in is exactly where its `plug` line says, whatever else changes.
+11. No other cable has a pin in a held, aux or dead socket, and no such channel ever gets weight.
+12. Appending what `--freeze` prints changes no byte of the chart or files.
 
 ## Other rules
 
@@ -21,11 +24,15 @@
 - If the cables can't all fit, the program refuses. Only `unplugged` leaves one out.
 - The search for a fit never gives up, however long it takes.
 - The tables are plain CSV, and not any one analysis program's format.
-- Cables are taken in the order they're listed, and each goes in the first bank that has room. If
-  that fails, any of them may move to make a fit. So adding an electrode at the end moves no other
-  cable unless room is tight, while unplugging a cable can move later ones.
-- Within a bank, cables follow each other from socket 1, in the order they're listed. One
+- Cables with no `plug` line are taken in the order they're listed, and each takes the lowest
+  channels where it fits whole, in adjacent free sockets of one bank. A socket is free unless it's
+  fixed, held, aux or dead. If that fails, any of those cables may move to make a fit. So adding an
+  electrode at the end moves no other cable unless room is tight, while unplugging a cable that has
+  no `plug` line can move others that have none.
+- Those cables fill each stretch of free sockets from its start, in the order they're listed. One
   electrode's cables may be in different banks.
+- If they can't fit, the message counts only those cables and the free sockets. It says so if there's
+  any `plug`, `aux` or `dead` line.
 - Cables take an electrode's contacts in number order. Only the last may have spare pins, which take
   up sockets.
 - The same description always gives the same files.
@@ -40,7 +47,14 @@
   end in a digit. Two banks, or two electrodes or groups, can't have names that differ only in case.
   No electrode or group can be called `all`, in any case, since that's the common average's name.
 - A line ends at LF, CR LF, CR, or any of Unicode's other line breaks, such as a form feed.
-- An electrode is listed before any line that names it. Only the first mistake is reported.
+- An aux's name can't match, in any case, another aux, `recipe`, `divisor` or a contact's label, even
+  an unplugged one's. It may be a bank's, an electrode's or a group's, and `G01` isn't `G1`.
+- A bank or an electrode is listed before any line that names it, and is named in the same case.
+  Only the first mistake is reported. Where two lines conflict, the later is the mistake.
+- A second `plug` line for a cable is a mistake, even if it says the same.
+- A dead socket with a pin in it is shown everywhere as that faulty contact or spare pin, and not as
+  dead. One that's held is shown as dead, and doesn't make the unplugged cable's contact faulty.
+- `--freeze` still prints any warnings, on standard error.
 - A cable's size is at most 2,147,483,647, which is only so that the arithmetic can't overflow.
 - `--out` takes a new or empty folder whose parent exists, and not a link. `.` and `LINK/.` name the
   folder itself. With `--replace`, it also takes a folder that has only this program's files in it,
