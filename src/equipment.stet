@@ -19,6 +19,15 @@ pub table Polarity      | word: Str {
 
 pub data Bank { name: Text, sockets: Count }
 
+// `bank` is an index into the equipment's list, and `number` starts at 1.
+pub data Socket { bank: Size, number: Int }
+
+// Adjacent sockets of one bank.
+pub data Stretch { start: Socket, size: Count }
+
+// The number of its last socket.
+pub fn Stretch.last(self) -> Int { @start.number + @size - 1 }
+
 pub type Kind = strip | grid
 
 // The pins on each of an electrode's cables. A single size repeats until every contact has a cable.
@@ -112,12 +121,6 @@ fn Electrode.cable_size(self, number: Int) -> Count {
 
 pub fn Electrode.cable_count(self) -> Int {
   if @cable_sizes is [pins] { @layout.contacts().ceil_div(pins) } else { @cable_sizes.size }
-}
-
-// How many sockets the electrode's plugged cables take up.
-pub fn Electrode.pins(self) -> Int {
-  repeats = @cable_count() / @cable_sizes.size
-  @cable_sizes.sum() * repeats - @unplugged.keys().sum(number => @cable_size(number))
 }
 
 // Every electrode's cables, in the order of the description.

@@ -19,10 +19,10 @@ test "the last cable may have spare pins" {
   expect cables_of(9, [4]) == "S/1=1..4 on 4, S/2=5..8 on 4, S/3=9..9 on 4"
 }
 
-test "an electrode's pins are those of its cables" {
+test "an electrode has as many cables as it counts" {
   layout = Layout { rows: 1, columns: each(7..11) }
   cable_sizes: CableSizes = if each(false, true) { [6, 5] } else { [each(1..12)] }
   electrode = Electrode { name: "S", kind: :strip, layout, cable_sizes }
   cables = Equipment { electrodes: [electrode] }.cables()
-  expect electrode.pins() == cables.sum(cable => cable.pins)
+  expect electrode.cable_count() == cables.size
 }

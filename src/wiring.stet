@@ -1,9 +1,6 @@
 // Plugs the cables into the banks, which gives each contact its channel.
-part proofs/wiring
-
-import ./equipment { Bank, Cable, Contact, Equipment }
-import ./fitting
-import ./layout { Count }
+import ./equipment { Bank, Cable, Contact, Equipment, Socket }
+import ./placement
 
 // One pin of a cable. `cable` is an index into the wiring's list, and a spare pin has no contact.
 pub data Lead { cable: Size, pin: Int, contact: Contact? }
@@ -97,38 +94,16 @@ spec fn is_in_socket_order(channels: [Channel]) -> Bool {
   }
 }
 
-pub type Misfit =
-  | too_few_sockets(pins: Int, sockets: Int)
-  | cable_too_large(label: Text, pins: Int, largest_bank: Int)
-  | would_split(pins: Int, sockets: Int)
-
-pub fn Misfit.message(self) -> Text {
-  match self {
-    :too_few_sockets(pins, sockets) =>
-      "the cables need {pins} sockets, but the banks have only {sockets}"
-    :cable_too_large(label, pins, largest) =>
-      "cable {label} has {pins} pins, but no bank has more than {largest} sockets"
-    :would_split(pins, sockets) => "the cables need {pins} of the {sockets} sockets, but can't all fit unless one is split between banks"
-  }
-}
-
 pub fn connect(take listed: Equipment) -> Wiring {
   claim if succeeds { identical(result.equipment, old listed) }
 
-  pins = listed.electrodes.sum(electrode => electrode.pins())
-  sockets = listed.banks.sum(bank => bank.sockets)
-  if pins > sockets { fail Misfit.too_few_sockets(pins, sockets) }
-
   cables = listed.plugged_cables()
-  bank_sizes: List<Count> = listed.banks.map(bank => bank.sockets)
-  if bank_sizes.max() is some(largest)
-      and cables.first_where(cable => cable.pins > largest) is some(cable) {
-    fail Misfit.cable_too_large(listed.cable_label(cable), cable.pins, largest)
+  starts = placement.place(listed, cables)
+  var channels = empty_channels(listed)
+  for index, cable in cables {
+    plug_in(edit channels, listed.banks, cable, index, starts[cable])
   }
 
-  chosen = fitting.choose_banks(cables.map(cable => cable.pins), bank_sizes)
-    else fail Misfit.would_split(pins, sockets)
-  channels = fill_banks(listed.banks, cables, chosen)
   indexes = index_contacts(channels)
   Wiring { equipment: listed, cables, channels, indexes }
 }
@@ -144,105 +119,31 @@ fn index_contacts(channels: [Channel]) -> Map<Contact, Size> {
   indexes
 }
 
-fn fill_banks(banks: [Bank], cables: [Cable], chosen: [Size]) -> List<Channel> {
-  proved require chosen.size == cables.size, every bank in chosen { bank < banks.size }
-  claim every contact: Contact {
-    channels_of(result, contact) == cables.count(cable => cable.carries(contact))
-  }
-
-  claim every channel in result { channel.is_true_to(cables) and channel.is_in(banks) }
-  claim keeps_cables_whole(result) and is_in_socket_order(result)
-  claim result.size == sockets_in(banks) and has_every_socket(result, banks)
-  claim every index, cable in cables { has_every_pin(result, index, cable) }
-
+fn empty_channels(listed: Equipment) -> List<Channel> {
   var channels = List<Channel>()
-  proof count_by_banks(cables, chosen, banks.size)
-  for index, bank in banks {
-    invariant every contact: Contact {
-      channels_of(channels, contact) == carriers_before(cables, chosen, contact, index)
-    }
-
-    invariant every channel in channels {
-      channel.bank < index
-        and channel.is_in(banks)
-        and channel.is_true_to(cables)
-        and channel.follows(chosen)
-    }
-
-    invariant every at, cable in cables {
-      if chosen[at] < index { has_every_pin(channels, at, cable) }
-    }
-
-    channels.append(fill_bank(index, bank.sockets, cables, chosen))
+  for index, bank in listed.banks {
+    channels.append(List.filled_by(bank.sockets, at => Channel {
+      bank: index,
+      socket: at + 1,
+      lead: none,
+    }))
   }
 
   channels
 }
 
-// A bank's cables follow each other from socket 1, in the order of the description.
-fn fill_bank(bank: Size, sockets: Count, cables: [Cable], chosen: [Size]) -> List<Channel> {
-  proved require chosen.size == cables.size
-  claim every contact: Contact {
-    channels_of(result, contact) == carriers(cables, chosen, contact, bank, bank + 1, cables.size)
+// Puts pin 1 in the socket `start`. `index` is the cable's, in the wiring's list.
+fn plug_in(edit channels: List<Channel>, banks: [Bank], cable: Cable, index: Size, start: Socket) {
+  if start.number < 1 or start.number + cable.pins - 1 > banks[start.bank].sockets {
+    panic("a cable was placed outside its bank")
   }
 
-  claim result.size == sockets and is_run(result, bank, 0) and keeps_cables_whole(result)
-  claim every channel in result { channel.is_true_to(cables) and channel.follows(chosen) }
-  claim every index, cable in cables {
-    if chosen[index] == bank { has_every_pin(result, index, cable) }
-  }
-
-  var channels = List<Channel>()
-  for index, cable in cables {
-    invariant every contact: Contact {
-      channels_of(channels, contact) == carriers(cables, chosen, contact, bank, bank + 1, index)
-    }
-
-    invariant every channel in channels {
-      channel.is_true_to(cables)
-        and channel.follows(chosen)
-        and channel.lead is some(lead)
-        and lead.cable < index
-    }
-
-    if chosen[index] == bank { channels.append(plug_in(cable, index, bank, channels.size)) }
-  }
-
-  if channels.size > sockets {
-    panic("the fitting gave a bank more pins than it has sockets")
-  }
-
-  while channels.size < sockets {
-    channels.push(Channel { bank, socket: channels.size + 1, lead: none })
-  }
-
-  channels
-}
-
-// The channels that a cable takes, in a bank whose first `used` sockets are taken.
-fn plug_in(cable: Cable, index: Size, bank: Size, used: Size) -> List<Channel> {
-  claim every contact: Contact {
-    channels_of(result, contact) == if cable.carries(contact) { 1 } else { 0 }
-  }
-
-  claim result.size == cable.pins and is_run(result, bank, used)
-  claim has_every_pin(result, index, cable)
-  claim every at, channel in result {
-    channel.lead == Lead { cable: index, pin: at + 1, contact: cable.contact_on(at + 1) }
-  }
-
-  var channels = List<Channel>()
+  first = banks[..start.bank].sum(bank => bank.sockets) + start.number - 1
   for pin in 1..cable.pins + 1 {
-    invariant every contact: Contact {
-      channels_of(channels, contact)
-        == if cable.carries(contact) and contact.number < cable.first + pin - 1 { 1 } else { 0 }
-    }
-
-    lead = Lead { cable: index, pin, contact: cable.contact_on(pin) }
-    channels.push(Channel { bank, socket: used + pin, lead })
+    edit channel = channels[first + pin - 1]
+    if channel.lead is not none { panic("two pins were placed in one socket") }
+    channel.lead = Lead { cable: index, pin, contact: cable.contact_on(pin) }
   }
-
-  channels
 }
 
 // Returns none if the contact's cable is unplugged.
