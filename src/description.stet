@@ -1,6 +1,6 @@
 // Reads the text in which staff describe their equipment. README.md gives the format.
 import ./equipment {
-  Bank, CableSizes, Electrode, Equipment, Group, Kind, Polarity, Span, common_name,
+  Bank, CableSizes, Electrode, Equipment, Group, Kind, Polarity, Socket, Span, Stretch, common_name,
 }
 import ./layout { Axis, Corner, Count, Layout, max_count }
 
@@ -68,8 +68,9 @@ fn add_statement(edit listed: Equipment, keyword: Str, words: [Str]) {
     "unplugged" => unplug(edit listed, words)
     "group" => add_group(edit listed, words)
     "polarity" => set_polarity(edit listed, words)
+    "plug" => add_plug(edit listed, words)
     else => fail problem(
-      "a line starts with bank, strip, grid, faulty, unplugged, group or polarity, not '{keyword}'"
+      "a line starts with bank, strip, grid, faulty, unplugged, group, polarity or plug, not '{keyword}'"
     )
   }
 }
@@ -223,19 +224,79 @@ fn unplug(edit listed: Equipment, words: [Str]) {
 
   if words.is_empty() { fail problem("expected cables, such as G/2") }
   for word in words {
-    (name, some(digits)) =
-      word.cut('/') else fail problem("expected a cable such as G/2, not '{word}'")
-    index = find_electrode(listed, name)
-    edit electrode = listed.electrodes[index]
-    number = read_count("a cable's number", digits)
-    if number > electrode.cable_count() {
-      fail problem(
-        "there's no {word}, as {name} has {electrode.cable_count().with_noun("cable", "cables")}"
-      )
-    }
-
-    _ = electrode.unplugged.add(number)
+    (electrode, number) = read_cable(listed, word)
+    _ = listed.electrodes[electrode].unplugged.add(number)
   }
+}
+
+// Reads G/2, and returns the index of G and the number 2.
+fn read_cable(listed: Equipment, word: Str) -> (Size, Count) {
+  (name, some(digits)) =
+    word.cut('/') else fail problem("expected a cable such as G/2, not '{word}'")
+  index = find_electrode(listed, name)
+  number = read_count("a cable's number", digits)
+  count = listed.electrodes[index].cable_count()
+  if number > count {
+    fail problem("there's no {word}, as {name} has {count.with_noun("cable", "cables")}")
+  }
+
+  (index, number)
+}
+
+fn add_plug(edit listed: Equipment, words: [Str]) {
+  word = words.first() else fail problem("expected a cable, such as G/2")
+  (electrode, number) = read_cable(listed, word)
+  cable = listed.cables().first_where(each => each.electrode == electrode and each.number == number)
+    else panic("an electrode has as many cables as it counts")
+  label = listed.cable_label(cable)
+  if listed.plugs.has(cable) { fail problem("{label} already has a plug line") }
+
+  start = read_socket(listed, words[1..])
+  wanted = cable.sockets_from(start)
+  bank = listed.banks[start.bank]
+  if wanted.last() > bank.sockets {
+    fail problem(
+      "{label} needs sockets {start.number}..{wanted.last()}, but bank {bank.name} ends at {bank.sockets}"
+    )
+  }
+
+  check_unshared(listed, label, wanted)
+  listed.plugs[cable] = start
+}
+
+// Refuses sockets that an earlier line gave to something else.
+fn check_unshared(listed: Equipment, name: Str, wanted: Stretch) {
+  for cable, start in listed.plugs {
+    // If two stretches overlap, they do so where the later one starts.
+    socket = Socket { bank: start.bank, number: max(start.number, wanted.start.number) }
+    if wanted.has(socket) and cable.sockets_from(start).has(socket) {
+      fail sharing(listed, name, listed.cable_label(cable), socket)
+    }
+  }
+}
+
+fn sharing(listed: Equipment, name: Str, other: Str, socket: Socket) -> Problem {
+  problem("{name} and {other} can't share {socket_label(listed, socket)}")
+}
+
+fn socket_label(listed: Equipment, socket: Socket) -> Text {
+  "socket {socket.number} of bank {listed.banks[socket.bank].name}"
+}
+
+// Reads bank=B socket=17.
+fn read_socket(listed: Equipment, words: [Str]) -> Socket {
+  settings = Settings.read(words, ["bank", "socket"])
+  bank = find_bank(listed, settings.text("bank"))
+  Socket { bank, number: read_socket_number(listed.banks[bank], settings.text("socket")) }
+}
+
+fn read_socket_number(bank: Bank, text: Str) -> Count {
+  read_count("a socket of bank {bank.name}", text, bank.sockets)
+}
+
+fn find_bank(listed: Equipment, name: Str) -> Size {
+  listed.banks.find_where(bank => bank.name == name)
+    else fail problem("no bank called '{name}' is listed above")
 }
 
 fn read_spans(listed: Equipment, words: [Str]) -> List<Span> {

@@ -209,6 +209,7 @@ test "a stray character in a word never hides the rest of its line" {
     "unplugged S/1",
     "group Tip S1",
     "polarity contact-minus-average",
+    "plug S/1 bank=A socket=2",
   )
 
   expect complaint(line) == "none"
@@ -274,4 +275,38 @@ test "the message gives the limit, however large the number was" {
   )
 
   expect complaint(line).contains("8,192")
+}
+
+test "refuses a plug line whose cable, bank or sockets don't exist" {
+  expect complaint("plug") == "expected a cable, such as G/2"
+  expect complaint("plug S/2 bank=A socket=1") == "there's no S/2, as S has 1 cable"
+  expect complaint("plug T/1 bank=A socket=1\nstrip T contacts=1")
+    == "no electrode called 'T' is listed above"
+  expect complaint("plug S/1 bank=B socket=1\nbank B sockets=8")
+    == "no bank called 'B' is listed above"
+  expect complaint("plug S/1 socket=1") == "bank= is missing"
+  expect complaint("plug S/1 bank=A") == "socket= is missing"
+  expect complaint("plug S/1 bank=A socket=3") == "none"
+  expect complaint("plug S/1 bank=A socket=4") == "S/1 needs sockets 4..9, but bank A ends at 8"
+  expect complaint("strip T contacts=1 cables=2147483647\nunplugged T/1\nplug T/1 bank=A socket=2")
+    == "T/1 needs sockets 2..2147483648, but bank A ends at 8"
+  number = each("0", "9", "", "1..2", "99999999999999999999")
+  expect complaint("plug S/1 bank=A socket={number}")
+    == "a socket of bank A must be a whole number from 1 to 8, not '{number}'"
+}
+
+test "refuses a second plug line for a cable, even one that says the same" {
+  expect complaint("plug S/1 bank=A socket=1\nplug S/{each("1", "01")} bank=A socket={each(1, 2)}")
+    == "S/1 already has a plug line"
+}
+
+test "two plug lines are refused exactly when they share a socket, even a spare or held one" {
+  (first, second) = (each(1..=5), each(1..=7))
+  start = "strip T contacts=2 cables=4\nstrip U contacts=2\n{each("", "unplugged T/1")}"
+  (t, u) = ("plug T/1 bank=A socket={first}", "plug U/1 bank=A socket={second}")
+  is_apart = first + 4 <= second or second + 2 <= first
+  clash = "can't share socket {max(first, second)} of bank A"
+  expect complaint("{start}\n{t}\n{u}") == if is_apart { "none" } else { "U/1 and T/1 {clash}" }
+  expect complaint("{start}\n{u}\n{t}") == if is_apart { "none" } else { "T/1 and U/1 {clash}" }
+  expect complaint("{start}\nbank B sockets=8\n{t}\nplug U/1 bank=B socket={second}") == "none"
 }

@@ -7,6 +7,7 @@ pub data Equipment {
   faulty: List<Span> = [],
   groups: List<Group> = [],
   polarity: Polarity? = none,
+  plugs: Map<Cable, Socket> = Map(),  // Where pin 1 of each fixed cable goes.
 }
 
 // Contacts that are averaged together. One that's in several spans counts once.
@@ -27,6 +28,24 @@ pub data Stretch { start: Socket, size: Count }
 
 // The number of its last socket.
 pub fn Stretch.last(self) -> Int { @start.number + @size - 1 }
+
+pub fn Stretch.has(self, socket: Socket) -> Bool {
+  @start.bank == socket.bank and @start.number <= socket.number <= @last()
+}
+
+// What the description keeps a socket for. One that's held for a cable stays empty while that cable
+// is unplugged.
+pub type Role = free | held(Cable)
+
+pub fn Equipment.role(self, socket: Socket) -> Role {
+  for cable, start in @plugs {
+    if cable.sockets_from(start).has(socket) { return :held(cable) }
+  }
+
+  :free
+}
+
+pub fn Equipment.is_all_free(self) -> Bool { @plugs.is_empty() }
 
 pub type Kind = strip | grid
 
@@ -77,6 +96,8 @@ pub fn Cable.contact_on(self, pin: Int) -> Contact? {
   if not (1 <= pin <= @last - @first + 1) { return none }
   Contact { electrode: @electrode, number: @first + (pin - 1) }
 }
+
+pub fn Cable.sockets_from(self, start: Socket) -> Stretch { Stretch { start, size: @pins } }
 
 pub spec fn Cable.carries(self, contact: Contact) -> Bool {
   @electrode == contact.electrode and @first <= contact.number <= @last

@@ -543,3 +543,55 @@ test "exactly 8,192 sockets and contacts are accepted" with scenarios {
     expect run_command("in") == CommandResult { stdout: chart, stderr: warning("G") }
   })
 }
+
+test "only the cables with no plug line are rearranged" with scenarios {
+  text = """
+    bank A sockets=13
+    strip S contacts=4
+    strip T contacts=6
+    strip U contacts=3
+    plug U/1 bank=A socket=7
+    """
+  chart = """
+    Bank  Sockets  Channels  Cable  Contacts  Notes
+    A     1..6     1..6      T/1    T1..6
+    A     7..9     7..9      U/1    U1..3
+    A     10..13   10..13    S/1    S1..4
+
+    """
+  with_description(text, () => { expect run_command("in") == CommandResult { stdout: chart } })
+}
+
+test "a cable that's fixed in a held socket is a mistake on the later line" with scenarios {
+  text = """
+    bank A sockets=16
+    strip S contacts=4 cables=6
+    strip T contacts=4
+    unplugged S/1
+    plug S/1 bank=A socket=1
+    plug T/1 bank=A socket=6
+    """
+  with_description(text, () => {
+    expect run_command("in") == refusal(1, "in:6: T/1 and S/1 can't share socket 6 of bank A")
+  })
+}
+
+test "a refusal counts only the free sockets, and the cables with no plug line" with scenarios {
+  start =
+    "bank A sockets=10\nstrip S contacts=2\nplug S/1 bank=A socket=5\n{each("", "unplugged S/1")}"
+  (sizes, message) = each(
+    (
+      "contacts=9 cables=3",
+      "the cables with no plug line need 9 sockets, but the banks have only 8 free",
+    ),
+    ("contacts=5", "cable T/1 has 5 pins, but no bank has more than 4 free sockets in a row"),
+    (
+      "contacts=8 cables=3,3,2",
+      "the cables with no plug line need 8 of the 8 free sockets, but can't all fit unless one is split",
+    ),
+  )
+
+  with_description("{start}\nstrip T {sizes}", () => {
+    expect run_command("in") == refusal(1, "in: {message}")
+  })
+}

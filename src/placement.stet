@@ -8,24 +8,29 @@ pub type Misfit =
   | cable_too_large(label: Text, pins: Int, largest_bank: Int)
   | would_split(pins: Int, sockets: Int)
 
-pub fn Misfit.message(self) -> Text {
+// Unless every socket is free, the message has to say that it doesn't count everything.
+pub fn Misfit.message(self, is_all_free: Bool) -> Text {
   match self {
-    :too_few_sockets(pins, sockets) =>
+    :too_few_sockets(pins, sockets) if is_all_free =>
       "the cables need {pins} sockets, but the banks have only {sockets}"
-    :cable_too_large(label, pins, largest) =>
+    :too_few_sockets(pins, sockets) => "the cables with no plug line need {pins.with_noun("socket", "sockets")}, but the banks have only {sockets} free"
+    :cable_too_large(label, pins, largest) if is_all_free =>
       "cable {label} has {pins} pins, but no bank has more than {largest} sockets"
-    :would_split(pins, sockets) => "the cables need {pins} of the {sockets} sockets, but can't all fit unless one is split between banks"
+    :cable_too_large(label, pins, largest) => "cable {label} has {pins} pins, but no bank has more than {largest.with_noun("free socket", "free sockets")} in a row"
+    :would_split(pins, sockets) if is_all_free => "the cables need {pins} of the {sockets} sockets, but can't all fit unless one is split between banks"
+    :would_split(pins, sockets) => "the cables with no plug line need {pins} of the {sockets} free sockets, but can't all fit unless one is split"
   }
 }
 
-// The socket for pin 1 of each cable.
+// The socket for pin 1 of each of these cables, and of any other that's fixed.
 pub fn place(listed: Equipment, cables: [Cable]) -> Map<Cable, Socket> {
+  loose = cables.filter(cable => not listed.plugs.has(cable))
   stretches = free_stretches(listed)
-  chosen = choose_stretches(listed, cables, stretches.map(stretch => stretch.size))
+  chosen = choose_stretches(listed, loose, stretches.map(stretch => stretch.size))
 
   // A stretch's cables follow each other from its start, in the order of the description.
-  var starts = Map<Cable, Socket>(), used = List.filled(stretches.size, 0)
-  for index, cable in cables {
+  var starts = listed.plugs, used = List.filled(stretches.size, 0)
+  for index, cable in loose {
     at = chosen[index]
     Stretch { start, size } = stretches[at]
     starts[cable] = Socket { bank: start.bank, number: start.number + used[at] }
@@ -38,11 +43,28 @@ pub fn place(listed: Equipment, cables: [Cable]) -> Map<Cable, Socket> {
   starts
 }
 
+// Each is as long as it can be, and they're in the order of their channels.
 fn free_stretches(listed: Equipment) -> List<Stretch> {
-  List.filled_by(listed.banks.size, bank => Stretch {
-    start: Socket { bank, number: 1 },
-    size: listed.banks[bank].sockets,
-  })
+  var stretches = List<Stretch>()
+  for index, bank in listed.banks {
+    var first = 1
+    for number in 1..bank.sockets + 2 {
+      if number <= bank.sockets and listed.role(Socket { bank: index, number }) is :free {
+        continue
+      }
+
+      if first < number {
+        stretches.push(Stretch {
+          start: Socket { bank: index, number: first },
+          size: number - first,
+        })
+      }
+
+      first = number + 1
+    }
+  }
+
+  stretches
 }
 
 // The index of each cable's stretch. To the fitting, each stretch is a bank of its own.

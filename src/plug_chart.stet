@@ -1,6 +1,6 @@
 // The chart for the person who plugs in the cables.
 import unicode
-import ./equipment { Cable, Contact, Equipment }
+import ./equipment { Cable, Contact, Equipment, Role }
 import ./wiring { Block, Wiring }
 
 pub fn text(wired: Wiring) -> Text {
@@ -34,13 +34,21 @@ fn row(wired: Wiring, block: Block) -> List<Text> {
     range(block.start + 1, block.start + block.size),
   ]
 
-  index = block.cable else return position + ["(empty)"]
+  index = block.cable
+    else return position + vacant_cells(wired.equipment, wired.channels[block.start].role)
   cable = wired.cables[index]
   position + [
     wired.equipment.cable_label(cable),
     contacts(wired.equipment, cable),
     notes(wired.equipment, cable),
   ]
+}
+
+fn vacant_cells(listed: Equipment, role: Role) -> List<Text> {
+  match role {
+    :free => ["(empty)"]
+    :held(cable) => ["(empty)", "", "held for {listed.cable_label(cable)}"]
+  }
 }
 
 fn contacts(listed: Equipment, cable: Cable) -> Text {

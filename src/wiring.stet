@@ -1,14 +1,19 @@
 // Plugs the cables into the banks, which gives each contact its channel.
-import ./equipment { Bank, Cable, Contact, Equipment, Socket }
+import ./equipment { Bank, Cable, Contact, Equipment, Role, Socket }
 import ./placement
 
 // One pin of a cable. `cable` is an index into the wiring's list, and a spare pin has no contact.
 pub data Lead { cable: Size, pin: Int, contact: Contact? }
 
 // One socket of the amplifier, and what's in it. `bank` is an index, and `socket` starts at 1.
-pub data Channel { bank: Size, socket: Int, lead: Lead? }
+pub data Channel { bank: Size, socket: Int, role: Role, lead: Lead? }
 
 pub fn Channel.contact(self) -> Contact? { (try @lead).contact }
+
+// Why the socket has no pin in it. Returns none if it has one.
+pub fn Channel.vacancy(self) -> Role? {
+  if @lead is none { @role } else { none }
+}
 
 // `channels` has every socket, bank after bank. A user sees a channel's index plus one.
 pub type Wiring {
@@ -125,6 +130,7 @@ fn empty_channels(listed: Equipment) -> List<Channel> {
     channels.append(List.filled_by(bank.sockets, at => Channel {
       bank: index,
       socket: at + 1,
+      role: listed.role(Socket { bank: index, number: at + 1 }),
       lead: none,
     }))
   }
@@ -166,12 +172,15 @@ pub spec fn Wiring.is_good(self, index: Size) -> Bool {
   @channels[index].contact() is some(contact) and not @equipment.is_faulty(contact)
 }
 
-// Consecutive channels of one bank, which hold one cable or are all empty. `start` is an index.
+// Consecutive channels of one bank, which hold one cable, or else have no pins and the same role.
+// `start` is an index.
 pub data Block { bank: Size, start: Size, size: Size, cable: Size? }
 
 pub fn Wiring.blocks(self) -> List<Block> {
   var blocks = List<Block>(), start = 0
-  for run in @channels.chunks_by(channel => (channel.bank, channel.lead?.cable)) {
+  for run in @channels.chunks_by(
+    channel => (channel.bank, channel.lead?.cable, channel.vacancy())
+  ) {
     blocks.push(Block { bank: run[0].bank, start, size: run.size, cable: run[0].lead?.cable })
     start += run.size
   }

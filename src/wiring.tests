@@ -49,3 +49,15 @@ test "a faulty contact keeps its channel, and moves no other" {
   text = "bank A sockets=4\nstrip S contacts=3"
   expect sockets_of("{text}\nfaulty S2") == sockets_of(text)
 }
+
+test "a fixed cable's spare pins follow it, and the other cables go around them" {
+  text = "bank A sockets=6\nstrip S contacts=2 cables=3\nstrip T contacts=3 cables=2,1"
+  expect sockets_of("{text}\nplug S/1 bank=A socket=2") == "A1:T3 A2:S1 A3:S2 A4:* A5:T1 A6:T2"
+}
+
+test "a fixed cable that's unplugged holds its sockets, whichever line comes first" {
+  text = "bank A sockets=4\nstrip S contacts=4 cables=2"
+  plug = "plug S/1 bank=A socket=1"
+  expect sockets_of(each("{text}\n{plug}\nunplugged S/1", "{text}\nunplugged S/1\n{plug}"))
+    == "A1:- A2:- A3:S3 A4:S4"
+}
