@@ -69,8 +69,9 @@ fn add_statement(edit listed: Equipment, keyword: Str, words: [Str]) {
     "group" => add_group(edit listed, words)
     "polarity" => set_polarity(edit listed, words)
     "plug" => add_plug(edit listed, words)
+    "aux" => add_aux(edit listed, words)
     else => fail problem(
-      "a line starts with bank, strip, grid, faulty, unplugged, group, polarity or plug, not '{keyword}'"
+      "a line starts with bank, strip, grid, faulty, unplugged, group, polarity, plug or aux, not '{keyword}'"
     )
   }
 }
@@ -134,7 +135,14 @@ fn add_electrode(edit listed: Equipment, name: Str, kind: Kind, sheet: Layout, s
     [contacts]
   }
 
-  listed.electrodes.push(Electrode { name, kind, layout: sheet, cable_sizes })
+  added = Electrode { name, kind, layout: sheet, cable_sizes }
+  for _, aux in listed.auxes {
+    if added.has_label(aux) {
+      fail problem("one of {name}'s contacts would have the name of aux {aux}")
+    }
+  }
+
+  listed.electrodes.push(added)
 }
 
 fn read_cable_sizes(text: Str, contacts: Count) -> CableSizes {
@@ -264,6 +272,31 @@ fn add_plug(edit listed: Equipment, words: [Str]) {
   listed.plugs[cable] = start
 }
 
+fn add_aux(edit listed: Equipment, words: [Str]) {
+  name = read_aux_name(listed, words)
+  socket = read_socket(listed, words[1..])
+  check_unshared(listed, name, Stretch { start: socket, size: 1 })
+  listed.auxes[socket] = name
+}
+
+// An aux's name heads a column of each weight table, so it can't be any other column's.
+fn read_aux_name(listed: Equipment, words: [Str]) -> Text {
+  name = read_name(words)
+  if name.lower_ascii() is "recipe" | "divisor" {
+    fail problem("{name} is taken, as it's a column of the weight tables")
+  }
+
+  if listed.auxes.any((_, other) => other.equals_no_case_ascii(name)) {
+    fail problem("there's already an aux called {name}")
+  }
+
+  if listed.electrodes.any(electrode => electrode.has_label(name)) {
+    fail problem("there's already a contact called {name}")
+  }
+
+  name
+}
+
 // Refuses sockets that an earlier line gave to something else.
 fn check_unshared(listed: Equipment, name: Str, wanted: Stretch) {
   for cable, start in listed.plugs {
@@ -272,6 +305,10 @@ fn check_unshared(listed: Equipment, name: Str, wanted: Stretch) {
     if wanted.has(socket) and cable.sockets_from(start).has(socket) {
       fail sharing(listed, name, listed.cable_label(cable), socket)
     }
+  }
+
+  for socket, other in listed.auxes {
+    if wanted.has(socket) { fail sharing(listed, name, other, socket) }
   }
 }
 

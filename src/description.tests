@@ -210,6 +210,7 @@ test "a stray character in a word never hides the rest of its line" {
     "group Tip S1",
     "polarity contact-minus-average",
     "plug S/1 bank=A socket=2",
+    "aux ECG bank=A socket=8",
   )
 
   expect complaint(line) == "none"
@@ -309,4 +310,66 @@ test "two plug lines are refused exactly when they share a socket, even a spare 
   expect complaint("{start}\n{t}\n{u}") == if is_apart { "none" } else { "U/1 and T/1 {clash}" }
   expect complaint("{start}\n{u}\n{t}") == if is_apart { "none" } else { "T/1 and U/1 {clash}" }
   expect complaint("{start}\nbank B sockets=8\n{t}\nplug U/1 bank=B socket={second}") == "none"
+}
+
+test "refuses an aux line whose name or socket is wrong" {
+  expect complaint("aux bank=A socket=1") == "a name is missing before 'bank=A'"
+  expect complaint("aux unused.2 bank=A socket=1").contains("must start with a letter")
+  expect complaint("aux ECG bank=a socket=1") == "no bank called 'a' is listed above"
+  expect complaint("aux ECG bank=A socket=9").starts_with("a socket of bank A must be")
+}
+
+test "refuses an aux with another column's name, in any case" {
+  name = each("recipe", "Divisor")
+  expect complaint("aux {name} bank=A socket=1")
+    == "{name} is taken, as it's a column of the weight tables"
+  expect complaint("aux ECG bank=A socket=1\naux ecg bank=A socket=2")
+    == "there's already an aux called ecg"
+}
+
+// The complaints when two lines come in this order, and in the other.
+fn complaints(first: Str, second: Str) -> (Text, Text) {
+  (complaint("{first}\n{second}"), complaint("{second}\n{first}"))
+}
+
+test "an aux can't have a contact's label, whichever is listed first" {
+  name = each("T2b1", "t2B7", "T2b12")
+  expect complaints(
+    "strip T2b contacts=12\n{each("", "unplugged T2b/1")}",
+    "aux {name} bank=A socket=1",
+  )
+    == (
+      "there's already a contact called {name}",
+      "one of T2b's contacts would have the name of aux {name}",
+    )
+}
+
+test "an aux may have a name that's only like a contact's label" {
+  name = each(
+    "T",
+    "T0",
+    "T01",
+    "T13",
+    "T1a",
+    "T1_0",
+    "TT1",
+    "T18446744073709551617",
+    "A",
+    "all",
+    "unused",
+  )
+  expect complaints("strip T contacts=12", "aux {name} bank=A socket=1") == ("none", "none")
+}
+
+test "an aux can't share a socket with another, or with a fixed cable" {
+  socket = each(1..=8)
+  aux = "aux ECG bank=A socket={socket}"
+  clash = "can't share socket {socket} of bank A"
+  expect complaint("{aux}\naux REF bank=A socket={socket}") == "REF and ECG {clash}"
+  found = complaints("plug S/1 bank=A socket=2\n{each("", "unplugged S/1")}", aux)
+  if socket is 1 | 8 {
+    expect found == ("none", "none")
+  } else {
+    expect found == ("ECG and S/1 {clash}", "S/1 and ECG {clash}")
+  }
 }

@@ -8,6 +8,7 @@ pub data Equipment {
   groups: List<Group> = [],
   polarity: Polarity? = none,
   plugs: Map<Cable, Socket> = Map(),  // Where pin 1 of each fixed cable goes.
+  auxes: Map<Socket, Text> = Map(),   // The names of the other signals.
 }
 
 // Contacts that are averaged together. One that's in several spans counts once.
@@ -35,9 +36,10 @@ pub fn Stretch.has(self, socket: Socket) -> Bool {
 
 // What the description keeps a socket for. One that's held for a cable stays empty while that cable
 // is unplugged.
-pub type Role = free | held(Cable)
+pub type Role = free | held(Cable) | aux(Text)
 
 pub fn Equipment.role(self, socket: Socket) -> Role {
+  if @auxes.get(socket) is some(name) { return :aux(name) }
   for cable, start in @plugs {
     if cable.sockets_from(start).has(socket) { return :held(cable) }
   }
@@ -45,7 +47,7 @@ pub fn Equipment.role(self, socket: Socket) -> Role {
   :free
 }
 
-pub fn Equipment.is_all_free(self) -> Bool { @plugs.is_empty() }
+pub fn Equipment.is_all_free(self) -> Bool { @plugs.is_empty() and @auxes.is_empty() }
 
 pub type Kind = strip | grid
 
@@ -128,6 +130,16 @@ pub spec fn Equipment.works(self, contact: Contact) -> Bool {
 
 pub fn Equipment.label(self, contact: Contact) -> Text {
   "{@electrodes[contact.electrode].name}{contact.number}"
+}
+
+// Whether this is the label of one of its contacts, in any case.
+pub fn Electrode.has_label(self, label: Str) -> Bool {
+  name = label.first_bytes(@name.size)
+  if not name.equals_no_case_ascii(@name) { return false }
+  digits = label.trim_prefix(name)
+  not digits.starts_with("0")
+    and digits.parse_digits(10) is some(number)
+    and number <= @layout.contacts()
 }
 
 pub fn Equipment.cable_label(self, cable: Cable) -> Text {

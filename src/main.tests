@@ -595,3 +595,40 @@ test "a refusal counts only the free sockets, and the cables with no plug line" 
     expect run_command("in") == refusal(1, "in: {message}")
   })
 }
+
+const ward_with_auxes = """
+  bank A sockets=16
+  bank B sockets=16
+  grid G rows=4 columns=4 first=top-left along=rows cables=8
+  strip S contacts=4 cables=6
+  strip T contacts=2
+  plug G/2 bank=A socket=4
+  aux REF bank=A socket=1
+  aux ECG1 bank=B socket=16
+  """
+
+test "each aux has its own row in the chart" with scenarios {
+  chart = """
+    Bank  Sockets  Channels  Cable    Contacts  Notes
+    A     1        1         (aux)    REF
+    A     2..3     2..3      T/1      T1..2
+    A     4..11    4..11     G/2      G9..16
+    A     12..16   12..16    (empty)
+
+    B     1..8     17..24    G/1      G1..8
+    B     9..14    25..30    S/1      S1..4     2 spare pins at the end
+    B     15       31        (empty)
+    B     16       32        (aux)    ECG1
+
+    """
+  with_description(ward_with_auxes, () => {
+    expect run_command("in") == CommandResult { stdout: chart }
+  })
+}
+
+test "an electrode whose contact has an earlier aux's name is the mistake" with scenarios {
+  with_description("bank A sockets=16\naux ecg2 bank=A socket=16\nstrip ECG contacts=4\n", () => {
+    expect run_command("in")
+      == refusal(1, "in:3: one of ECG's contacts would have the name of aux ecg2")
+  })
+}

@@ -47,6 +47,7 @@ fn row(wired: Wiring, block: Block) -> List<Text> {
 fn vacant_cells(listed: Equipment, role: Role) -> List<Text> {
   match role {
     :free => ["(empty)"]
+    :aux(name) => ["(aux)", name]
     :held(cable) => ["(empty)", "", "held for {listed.cable_label(cable)}"]
   }
 }

@@ -4,16 +4,22 @@ import ./equipment { Contact }
 import ./montage { Recipe }
 import ./wiring { Wiring }
 
-type Status = good | faulty | spare | empty
+type Status = good | faulty | spare | empty | aux
 
 fn status(wired: Wiring, index: Size) -> Status {
-  lead = wired.channels[index].lead else return :empty
+  channel = wired.channels[index]
+  lead = channel.lead else return match channel.role {
+    :free | :held(_) => :empty
+    :aux(_) => :aux
+  }
+
   contact = lead.contact else return :spare
   if wired.equipment.is_faulty(contact) { :faulty } else { :good }
 }
 
-// No contact's label has a dot, so each channel's label is its own.
+// No contact's label or aux's name has a dot, so each channel's label is its own.
 fn label(wired: Wiring, index: Size) -> Text {
+  if wired.channels[index].role is :aux(name) { return name }
   contact = wired.channels[index].contact() else return "unused.{index + 1}"
   wired.equipment.label(contact)
 }

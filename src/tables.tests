@@ -66,3 +66,11 @@ test "a weight table has a column for every channel" {
 
     """
 }
+
+test "an aux has its own label and status, and no weight" {
+  wired = wire("bank A sockets=3\nstrip S contacts=2\naux ECG bank=A socket=1")
+  expect channels(wired).lines()[1] == "1,ECG,aux,A,1,,,,,,"
+  var table = List<u8>()
+  write_weights(wired, montage.bipolar(wired), bytes => table.extend(bytes))
+  expect table.utf8() == "recipe,divisor,ECG,S1,S2\nS1-S2,1,0,1,-1\n"
+}
