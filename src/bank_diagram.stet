@@ -65,8 +65,8 @@ fn socket_shapes(wired: Wiring, index: Size, pitch: Int) -> List<Html> {
 
   if channel.contact() is some(contact) {
     label = listed.label(contact)
-    color = if listed.is_faulty(contact) { "white" } else { ink }
-    if listed.is_faulty(contact) { fill = faulty_red }
+    color = if wired.is_faulty(contact) { "white" } else { ink }
+    if wired.is_faulty(contact) { fill = faulty_red }
   }
 
   width = pitch - 4

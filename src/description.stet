@@ -70,8 +70,9 @@ fn add_statement(edit listed: Equipment, keyword: Str, words: [Str]) {
     "polarity" => set_polarity(edit listed, words)
     "plug" => add_plug(edit listed, words)
     "aux" => add_aux(edit listed, words)
+    "dead" => add_dead(edit listed, words)
     else => fail problem(
-      "a line starts with bank, strip, grid, faulty, unplugged, group, polarity, plug or aux, not '{keyword}'"
+      "a line starts with bank, strip, grid, faulty, unplugged, group, polarity, plug, aux or dead, not '{keyword}'"
     )
   }
 }
@@ -276,6 +277,7 @@ fn add_aux(edit listed: Equipment, words: [Str]) {
   name = read_aux_name(listed, words)
   socket = read_socket(listed, words[1..])
   check_unshared(listed, name, Stretch { start: socket, size: 1 })
+  if listed.dead.has(socket) { fail dead_aux(listed, name, socket) }
   listed.auxes[socket] = name
 }
 
@@ -295,6 +297,29 @@ fn read_aux_name(listed: Equipment, words: [Str]) -> Text {
   }
 
   name
+}
+
+fn add_dead(edit listed: Equipment, words: [Str]) {
+  if words.size < 2 {
+    fail problem("expected a bank and its sockets, such as A 5 9..10")
+  }
+
+  bank = find_bank(listed, words[0])
+  for word in words[1..] {
+    (start, end) = word.cut_text("..")
+    first = read_socket_number(listed.banks[bank], start)
+    last = read_socket_number(listed.banks[bank], end else start)
+    if last < first { fail problem("{word} runs backward") }
+    for number in first..=last {
+      socket = Socket { bank, number }
+      if listed.auxes.get(socket) is some(name) { fail dead_aux(listed, name, socket) }
+      _ = listed.dead.add(socket)
+    }
+  }
+}
+
+fn dead_aux(listed: Equipment, name: Str, socket: Socket) -> Problem {
+  problem("{name} can't be in {socket_label(listed, socket)}, which is dead")
 }
 
 // Refuses sockets that an earlier line gave to something else.

@@ -211,6 +211,7 @@ test "a stray character in a word never hides the rest of its line" {
     "polarity contact-minus-average",
     "plug S/1 bank=A socket=2",
     "aux ECG bank=A socket=8",
+    "dead A 5 7..8",
   )
 
   expect complaint(line) == "none"
@@ -371,5 +372,47 @@ test "an aux can't share a socket with another, or with a fixed cable" {
     expect found == ("none", "none")
   } else {
     expect found == ("ECG and S/1 {clash}", "S/1 and ECG {clash}")
+  }
+}
+
+test "reads dead sockets, which may be repeated" {
+  listed =
+    parse("bank A sockets=2\nbank B sockets=8\nstrip S contacts=1\ndead B 5 7..8 5\ndead B 8..8")
+  expect listed.dead.map(socket => (socket.bank, socket.number)) == [(1, 5), (1, 7), (1, 8)]
+}
+
+test "refuses dead sockets that don't exist" {
+  expect complaint(each("dead", "dead A")) == "expected a bank and its sockets, such as A 5 9..10"
+  expect complaint("dead B 1") == "no bank called 'B' is listed above"
+  expect complaint("dead A 4..2") == "4..2 runs backward"
+  expect complaint(
+    "dead A 1 {each("0", "9", "7..9", "0..2", "3..", "..3", "1-3", "1,2", "1..2..3")}"
+  ).starts_with("a socket of bank A must be a whole number from 1 to 8")
+}
+
+test "an aux can't be in a dead socket, whichever is listed first" {
+  socket = each(1..=5)
+  message: Text = if socket is 1 | 5 {
+    "none"
+  } else {
+    "ECG can't be in socket {socket} of bank A, which is dead"
+  }
+
+  expect complaints("dead A 2..4", "aux ECG bank=A socket={socket}") == (message, message)
+}
+
+test "where two lines conflict, the later is the mistake" {
+  (one, other) = each(
+    ("plug S/1 bank=A socket=1", "plug S/1 bank=A socket=2"),
+    ("plug S/1 bank=A socket=1", "aux ECG bank=A socket=6"),
+    ("aux ECG bank=A socket=1", "aux Ecg bank=A socket=2"),
+    ("aux ECG bank=A socket=1", "dead A 1"),
+    ("aux T1 bank=A socket=1", "grid T rows=1 columns=1 first=top-left along=rows"),
+  )
+
+  lines = each("{one}\n{other}", "{other}\n{one}")
+  expect parse("bank A sockets=8\nstrip S contacts=6\n{lines}\nfaulty S7") fails Mistake {
+    line: some(4),
+    ..,
   }
 }

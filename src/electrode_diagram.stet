@@ -78,7 +78,7 @@ fn center(sheet: Layout, number: Int) -> (Int, Int) {
 fn contact_shapes(wired: Wiring, contact: Contact) -> List<Html> {
   (x, y) = center(wired.equipment.electrodes[contact.electrode].layout, contact.number)
   channel = wired.channel_of(contact)
-  is_faulty = wired.equipment.is_faulty(contact)
+  is_faulty = wired.is_faulty(contact)
   fill: Text = if is_faulty {
     faulty_red
   } else if channel is some(index) and wired.channels[index].lead is some(lead) {

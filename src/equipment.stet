@@ -9,6 +9,7 @@ pub data Equipment {
   polarity: Polarity? = none,
   plugs: Map<Cable, Socket> = Map(),  // Where pin 1 of each fixed cable goes.
   auxes: Map<Socket, Text> = Map(),   // The names of the other signals.
+  dead: Set<Socket> = Set(),
 }
 
 // Contacts that are averaged together. One that's in several spans counts once.
@@ -36,9 +37,11 @@ pub fn Stretch.has(self, socket: Socket) -> Bool {
 
 // What the description keeps a socket for. One that's held for a cable stays empty while that cable
 // is unplugged.
-pub type Role = free | held(Cable) | aux(Text)
+pub type Role = free | held(Cable) | aux(Text) | dead
 
+// A dead socket is `dead` even if a fixed cable covers it.
 pub fn Equipment.role(self, socket: Socket) -> Role {
+  if @dead.has(socket) { return :dead }
   if @auxes.get(socket) is some(name) { return :aux(name) }
   for cable, start in @plugs {
     if cable.sockets_from(start).has(socket) { return :held(cable) }
@@ -47,7 +50,9 @@ pub fn Equipment.role(self, socket: Socket) -> Role {
   :free
 }
 
-pub fn Equipment.is_all_free(self) -> Bool { @plugs.is_empty() and @auxes.is_empty() }
+pub fn Equipment.is_all_free(self) -> Bool {
+  @plugs.is_empty() and @auxes.is_empty() and @dead.is_empty()
+}
 
 pub type Kind = strip | grid
 
@@ -72,7 +77,7 @@ pub fn Span.has(self, contact: Contact) -> Bool {
   @electrode == contact.electrode and @first <= contact.number <= @last
 }
 
-// The claims on montages rest on `Group.has` and `is_faulty`, so those are held to this.
+// The claims on montages rest on `Group.has` and `lists_as_faulty`, so those are held to this.
 pub spec fn is_listed(contact: Contact, spans: [Span]) -> Bool {
   any span in spans {
     span.electrode == contact.electrode and span.first <= contact.number <= span.last
@@ -118,14 +123,11 @@ pub fn Equipment.is_plugged(self, cable: Cable) -> Bool {
   not @electrodes[cable.electrode].unplugged.has(cable.number)
 }
 
-pub fn Equipment.is_faulty(self, contact: Contact) -> Bool {
+// A dead socket also makes a contact faulty, so most code has to ask `Wiring.is_faulty`.
+pub fn Equipment.lists_as_faulty(self, contact: Contact) -> Bool {
   claim result == is_listed(contact, @faulty)
 
   @faulty.any(span => span.has(contact))
-}
-
-pub spec fn Equipment.works(self, contact: Contact) -> Bool {
-  @is_connected(contact) and not @is_faulty(contact)
 }
 
 pub fn Equipment.label(self, contact: Contact) -> Text {

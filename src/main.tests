@@ -632,3 +632,69 @@ test "an electrode whose contact has an earlier aux's name is the mistake" with 
       == refusal(1, "in:3: one of ECG's contacts would have the name of aux ecg2")
   })
 }
+
+test "the chart has separate rows for held, dead and other empty sockets" with scenarios {
+  text = """
+    bank A sockets=20
+    strip S contacts=6
+    strip T contacts=4
+    strip U contacts=2
+    unplugged S/1
+    plug S/1 bank=A socket=4
+    dead A 6
+    dead A 19..20
+    dead A 20
+    """
+  chart = """
+    Bank  Sockets  Channels  Cable    Contacts  Notes
+    A     1..2     1..2      U/1      U1..2
+    A     3        3         (empty)
+    A     4..5     4..5      (empty)            held for S/1
+    A     6        6         (dead)
+    A     7..9     7..9      (empty)            held for S/1
+    A     10..13   10..13    T/1      T1..4
+    A     14..18   14..18    (empty)
+    A     19..20   19..20    (dead)
+
+    -     -        -         S/1      S1..6     leave unplugged
+
+    """
+  with_description(text, () => {
+    expect run_command("in") == CommandResult { stdout: chart, stderr: warning("S") }
+  })
+}
+
+test "the chart shows a contact in a dead socket as faulty" with scenarios {
+  text = """
+    bank A sockets=16
+    strip S contacts=4 cables=6
+    strip T contacts=4
+    faulty S4
+    plug S/1 bank=A socket=1
+    dead A 2
+    dead A 6..7
+    dead A 10
+    """
+  chart = """
+    Bank  Sockets  Channels  Cable    Contacts  Notes
+    A     1..6     1..6      S/1      S1..4     faulty: S2 S4; 2 spare pins at the end
+    A     7        7         (dead)
+    A     8..9     8..9      (empty)
+    A     10       10        (dead)
+    A     11..14   11..14    T/1      T1..4
+    A     15..16   15..16    (empty)
+
+    """
+  with_description(text, () => { expect run_command("in") == CommandResult { stdout: chart } })
+}
+
+test "a cable with no plug line is refused rather than put in a dead socket" with scenarios {
+  (sockets, message) = each(
+    ("5", "cable S/1 has 5 pins, but no bank has more than 4 free sockets in a row"),
+    ("1..9", "the cables with no plug line need 5 sockets, but the banks have only 0 free"),
+  )
+
+  with_description("bank A sockets=9\nstrip S contacts=5\ndead A {sockets}\n", () => {
+    expect run_command("in") == refusal(1, "in: {message}")
+  })
+}

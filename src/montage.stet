@@ -32,8 +32,7 @@ pub fn Recipe.weights(self, wired: Wiring) -> List<Int> {
   // Only a connected contact that isn't faulty gets any weight.
   claim every index, weight in result {
     weight == 0
-      or (wired.channels[index].contact() is some(contact)
-        and not wired.equipment.is_faulty(contact))
+      or (wired.channels[index].contact() is some(contact) and not wired.is_faulty(contact))
   }
 
   var weights = List.filled(wired.channels.size, 0)
@@ -63,8 +62,8 @@ pub fn bipolar(wired: Wiring) -> List<Recipe> {
 
   claim every pair: Neighbors {
     if wired.equipment.are_neighbors(pair.low, pair.high)
-        and wired.equipment.works(pair.low)
-        and wired.equipment.works(pair.high) {
+        and wired.works(pair.low)
+        and wired.works(pair.high) {
       any recipe in result { recipe.contacts(wired) == pair }
     }
   }
@@ -92,8 +91,7 @@ spec fn Recipe.contacts(self, wired: Wiring) -> Neighbors? {
 
 // Returns none if either contact is faulty or unplugged.
 pub fn compare(wired: Wiring, pair: Neighbors) -> Recipe? {
-  claim (result is not none)
-    == (wired.equipment.works(pair.low) and wired.equipment.works(pair.high))
+  claim (result is not none) == (wired.works(pair.low) and wired.works(pair.high))
   claim if result is some(recipe) { recipe.is_sound(wired) and recipe.contacts(wired) == pair }
 
   low = try wired.good_channel_of(pair.low)
@@ -111,11 +109,11 @@ pub spec fn working_channels(wired: Wiring, group: Group) -> [Int] {
   claim every index in result {
     wired.channels.get(index)?.contact() is some(contact)
       and group.has(contact)
-      and wired.equipment.works(contact)
+      and wired.works(contact)
   }
 
   claim every contact: Contact {
-    if group.has(contact) and wired.equipment.works(contact) {
+    if group.has(contact) and wired.works(contact) {
       any index in result { wired.channels.get(index)?.contact() == contact }
     }
   }
@@ -126,7 +124,7 @@ pub spec fn working_channels(wired: Wiring, group: Group) -> [Int] {
 spec fn is_member(wired: Wiring, group: Group, index: Int) -> Bool {
   wired.channels.get(index)?.contact() is some(contact)
     and group.has(contact)
-    and not wired.equipment.is_faulty(contact)
+    and not wired.is_faulty(contact)
 }
 
 // What a recipe computes, without its name.
@@ -209,7 +207,7 @@ fn members(wired: Wiring, group: Group) -> List<Size> {
   var found = List<Size>()
   for index, channel in wired.channels {
     contact = channel.contact() else continue
-    if group.has(contact) and not wired.equipment.is_faulty(contact) { found.push(index) }
+    if group.has(contact) and not wired.is_faulty(contact) { found.push(index) }
   }
 
   found

@@ -37,17 +37,15 @@ fn row(wired: Wiring, block: Block) -> List<Text> {
   index = block.cable
     else return position + vacant_cells(wired.equipment, wired.channels[block.start].role)
   cable = wired.cables[index]
-  position + [
-    wired.equipment.cable_label(cable),
-    contacts(wired.equipment, cable),
-    notes(wired.equipment, cable),
-  ]
+  position
+    + [wired.equipment.cable_label(cable), contacts(wired.equipment, cable), notes(wired, cable)]
 }
 
 fn vacant_cells(listed: Equipment, role: Role) -> List<Text> {
   match role {
     :free => ["(empty)"]
     :aux(name) => ["(aux)", name]
+    :dead => ["(dead)"]
     :held(cable) => ["(empty)", "", "held for {listed.cable_label(cable)}"]
   }
 }
@@ -56,11 +54,11 @@ fn contacts(listed: Equipment, cable: Cable) -> Text {
   "{listed.electrodes[cable.electrode].name}{range(cable.first, cable.last)}"
 }
 
-fn notes(listed: Equipment, cable: Cable) -> Text {
+fn notes(wired: Wiring, cable: Cable) -> Text {
   var faulty = List<Text>(), remarks = List<Text>()
   for number in cable.first..=cable.last {
     contact = Contact { electrode: cable.electrode, number }
-    if listed.is_faulty(contact) { faulty.push(listed.label(contact)) }
+    if wired.is_faulty(contact) { faulty.push(wired.equipment.label(contact)) }
   }
 
   if not faulty.is_empty() { remarks.push("faulty: {faulty.join(" ")}") }

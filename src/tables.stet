@@ -4,17 +4,18 @@ import ./equipment { Contact }
 import ./montage { Recipe }
 import ./wiring { Wiring }
 
-type Status = good | faulty | spare | empty | aux
+type Status = good | faulty | spare | empty | aux | dead
 
 fn status(wired: Wiring, index: Size) -> Status {
   channel = wired.channels[index]
   lead = channel.lead else return match channel.role {
     :free | :held(_) => :empty
     :aux(_) => :aux
+    :dead => :dead
   }
 
   contact = lead.contact else return :spare
-  if wired.equipment.is_faulty(contact) { :faulty } else { :good }
+  if wired.is_faulty(contact) { :faulty } else { :good }
 }
 
 // No contact's label or aux's name has a dot, so each channel's label is its own.
@@ -71,7 +72,7 @@ pub fn neighbors(wired: Wiring) -> Text {
     shares_row = sheet.place_of(pair.low.number).row == sheet.place_of(pair.high.number).row
     outcome: List<Text> = match montage.compare(wired, pair) {
       some(recipe) => ["compared", recipe.name]
-      none if listed.is_faulty(pair.low) or listed.is_faulty(pair.high) => ["faulty", ""]
+      none if wired.is_faulty(pair.low) or wired.is_faulty(pair.high) => ["faulty", ""]
       none => ["unplugged", ""]
     }
 

@@ -74,3 +74,27 @@ test "an aux has its own label and status, and no weight" {
   write_weights(wired, montage.bipolar(wired), bytes => table.extend(bytes))
   expect table.utf8() == "recipe,divisor,ECG,S1,S2\nS1-S2,1,0,1,-1\n"
 }
+
+test "a dead socket's status is dead only if it has no pin" {
+  wired = wire("""
+    bank A sockets=6
+    strip S contacts=2 cables=3
+    strip T contacts=2
+    dead A 2..5
+    plug S/1 bank=A socket=1
+    plug T/1 bank=A socket=5
+    unplugged T/1
+    """)
+
+  expect channels(wired) == """
+    channel,label,status,bank,socket,cable,pin,electrode,contact,row,column
+    1,S1,good,A,1,S/1,1,S,1,1,1
+    2,S2,faulty,A,2,S/1,2,S,2,1,2
+    3,unused.3,spare,A,3,S/1,3,,,,
+    4,unused.4,dead,A,4,,,,,,
+    5,unused.5,dead,A,5,,,,,,
+    6,unused.6,empty,A,6,,,,,,
+
+    """
+  expect neighbors(wired).ends_with("S1,S2,1,2,row,faulty,\nT1,T2,,,row,unplugged,\n")
+}

@@ -10,6 +10,8 @@ pub data Channel { bank: Size, socket: Int, role: Role, lead: Lead? }
 
 pub fn Channel.contact(self) -> Contact? { (try @lead).contact }
 
+pub spec fn Channel.place(self) -> Socket { Socket { bank: @bank, number: @socket } }
+
 // Why the socket has no pin in it. Returns none if it has one.
 pub fn Channel.vacancy(self) -> Role? {
   if @lead is none { @role } else { none }
@@ -162,14 +164,28 @@ pub fn Wiring.channel_of(self, contact: Contact) -> Size? {
   @indexes.get(contact)
 }
 
+pub fn Wiring.is_faulty(self, contact: Contact) -> Bool {
+  claim result
+    == (equipment.is_listed(contact, @equipment.faulty) or any channel in @channels {
+      channel.contact() == contact and @equipment.dead.has(channel.place())
+    })
+
+  @equipment.lists_as_faulty(contact)
+    or (@channel_of(contact) is some(index) and @channels[index].role is :dead)
+}
+
+pub spec fn Wiring.works(self, contact: Contact) -> Bool {
+  @equipment.is_connected(contact) and not @is_faulty(contact)
+}
+
 // Returns none if the contact is unplugged or faulty.
 pub fn Wiring.good_channel_of(self, contact: Contact) -> Size? {
-  if @equipment.is_faulty(contact) { none } else { @channel_of(contact) }
+  if @is_faulty(contact) { none } else { @channel_of(contact) }
 }
 
 // Whether the channel has a contact that isn't faulty.
 pub spec fn Wiring.is_good(self, index: Size) -> Bool {
-  @channels[index].contact() is some(contact) and not @equipment.is_faulty(contact)
+  @channels[index].contact() is some(contact) and not @is_faulty(contact)
 }
 
 // Consecutive channels of one bank, which hold one cable, or else have no pins and the same role.
