@@ -1,28 +1,89 @@
 // Draws each bank's sockets, with the cables that go in them.
 import markup
 import ./drawing { Panel, faulty_red, ink, muted }
-import ./equipment { Contact }
-import ./wiring { Block, Wiring }
+import ./equipment { Equipment, Role }
+import ./wiring { Block, Channel, Wiring }
 
 const sockets_per_row = 16
 const row_height = 70  // This includes the space above a row, where cables are named.
 const socket_height = 48
 
+const held_cream = "#fff3df"
+const dead_gray = "#a9b0ba"
+
+// How a socket is drawn. `heading` goes above the first socket of a block, and `key` is a line that
+// the key has only if some socket looks like this.
+data Look {
+  label: Text,
+  heading: Text? = none,
+  fill: Text = "white",
+  color: Text = muted,
+  dashes: Text = "none",
+  key: Text? = none,
+}
+
+fn look_of(wired: Wiring, channel: Channel) -> Look {
+  listed = wired.equipment
+  lead = channel.lead else return vacant_look(listed, channel.role)
+  heading = listed.cable_label(wired.cables[lead.cable])
+  fill = drawing.cable_color(lead.cable)
+  contact = lead.contact else return Look { label: "spare", heading, fill }
+  label = listed.label(contact)
+  if wired.is_faulty(contact) {
+    return Look { label, heading, fill: faulty_red, color: "white" }
+  }
+
+  Look { label, heading, fill, color: ink }
+}
+
+fn vacant_look(listed: Equipment, role: Role) -> Look {
+  match role {
+    :free => Look { label: "empty", dashes: "4 3" }
+    :held(cable) => Look {
+      label: "held",
+      heading: "for {listed.cable_label(cable)}",
+      fill: held_cream,
+      dashes: "1 2",
+      key: "Dotted cream: held for the unplugged cable that's named above it, so leave it empty.",
+    }
+    :aux(name) => Look {
+      label: name,
+      heading: "aux",
+      fill: ink,
+      color: "white",
+      key: "Solid black: aux, another signal, which is given no weight.",
+    }
+    :dead => Look {
+      label: "dead",
+      fill: dead_gray,
+      color: ink,
+      key: "Solid gray: dead, a broken socket with no pin in it.",
+    }
+  }
+}
+
 pub fn svg(wired: Wiring) -> Text {
-  pitch = socket_pitch(wired)
+  looks = wired.channels.map(channel => look_of(wired, channel))
+  pitch = socket_pitch(looks)
   panels = wired.blocks().chunks_by(block => block.bank).map(blocks => panel(wired, blocks, pitch))
-  drawing.page("Amplifier banks", panels, [
+  var key: List<Text> = [
     "Each socket shows its number, its contact and its channel. A cable is named above its first pin.",
     "Solid red: faulty, but still plugged in. Dashed: empty.",
-  ])
+  ]
+
+  for look in looks {
+    if look.key is some(line) { key.push_unique(line) }
+  }
+
+  drawing.page("Amplifier banks", panels, key.map(line => line[..]))
 }
 
 // All sockets are as wide as the longest label needs.
-fn socket_pitch(wired: Wiring) -> Int {
+fn socket_pitch(looks: [Look]) -> Int {
   var pitch = 60
-  for cable in wired.cables {
-    last_label = wired.equipment.label(Contact { electrode: cable.electrode, number: cable.last })
-    pitch = max(pitch, drawing.text_width(last_label, 13) + 14)
+  for look in looks {
+    pitch = max(pitch, drawing.text_width(look.label, 13) + 14)
+    if look.heading is some(heading) { pitch = max(pitch, drawing.text_width(heading, 12)) }
   }
 
   pitch
@@ -39,7 +100,7 @@ fn panel(wired: Wiring, blocks: [Block], pitch: Int) -> Panel {
 
   for block in blocks {
     for index in block.start..block.start + block.size {
-      shapes.append(socket_shapes(wired, index, pitch))
+      shapes.append(socket_shapes(wired, index, pitch, starts_block: index == block.start))
     }
   }
 
@@ -48,30 +109,16 @@ fn panel(wired: Wiring, blocks: [Block], pitch: Int) -> Panel {
   drawing.titled("Bank {bank.name}", detail, Panel { width, height, shapes })
 }
 
-fn socket_shapes(wired: Wiring, index: Size, pitch: Int) -> List<Html> {
-  listed = wired.equipment
+fn socket_shapes(wired: Wiring, index: Size, pitch: Int, starts_block: Bool) -> List<Html> {
   channel = wired.channels[index]
   x = 10 + (channel.socket - 1) % sockets_per_row * pitch
   y = ((channel.socket - 1) / sockets_per_row + 1) * row_height - socket_height
-  var shapes = List<Html>(), fill: Text = "white", color = muted, label: Text = "empty"
-  if channel.lead is some(lead) {
-    if lead.pin == 1 {
-      shapes.push(drawing.caption(x, y - 5, listed.cable_label(wired.cables[lead.cable])))
-    }
-
-    fill = drawing.cable_color(lead.cable)
-    label = "spare"
-  }
-
-  if channel.contact() is some(contact) {
-    label = listed.label(contact)
-    color = if wired.is_faulty(contact) { "white" } else { ink }
-    if wired.is_faulty(contact) { fill = faulty_red }
-  }
+  Look { label, heading, fill, color, dashes, .. } = look_of(wired, channel)
+  var shapes = List<Html>()
+  if starts_block and heading is some(words) { shapes.push(drawing.caption(x, y - 5, words)) }
 
   width = pitch - 4
   middle = x + width / 2
-  dashes = if channel.lead is none { "4 3" } else { "none" }
   shapes.push(
     "<rect x='{x}' y='{y}' width='{width}' height='{socket_height}' rx='5' fill='{fill}' stroke='{muted}' stroke-dasharray='{dashes}'/>\n"
   )

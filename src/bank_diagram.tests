@@ -17,3 +17,21 @@ test "each socket shows its number, what's in it and its channel" {
   )
   expect picture.count(faulty_red) == 1
 }
+
+test "aux, dead and held sockets are named, and the key explains each kind once" {
+  text = """
+    bank A sockets=7
+    strip S contacts=4
+    plug S/1 bank=A socket=1
+    unplugged S/1
+    dead A 3
+    aux dead bank=A socket=5
+    aux ECG bank=A socket=6
+    """
+  words = labels(svg(wiring.connect(description.parse(text))))
+  expect words.starts_with(
+    "Bank A|7 sockets, from channel 1|for S/1|1|held|ch 1|2|held|ch 2|3|dead|ch 3|"
+      + "for S/1|4|held|ch 4|aux|5|dead|ch 5|aux|6|ECG|ch 6|7|empty|ch 7|"
+  )
+  expect words.count(each(": held", ": aux", ": dead")) == 1
+}
