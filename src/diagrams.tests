@@ -1,6 +1,6 @@
 // Reads the diagrams as a person would, by what's drawn where, and checks them against the model.
 import ./drawing { faulty_red }
-import ./model { Cord, Disc, Seat, Ward, span }
+import ./model { Cord, Disc, Seat, Sight, Ward, span }
 import ./output
 
 // One element of a diagram. Each is on a line of its own.
@@ -145,10 +145,13 @@ test "the electrode diagram agrees with the model" (seed: u64) {
   for sketch in drawn { expect_electrode(ward, seats, sketch) }
 }
 
-fn expect_socket(seat: Seat, mark: Mark, sketch: Sketch, key: [(Text, Text)]) {
-  held: Text = seat.disc?.label else if seat.cable is none { "empty" } else { "spare" }
-  expect mark.words == ["{seat.socket}", held, "ch {seat.channel}"]
-  expect mark.is_dashed == (seat.cable is none)
+// `previous` is the socket before it in its bank.
+fn expect_socket(seat: Seat, previous: Seat?, mark: Mark, sketch: Sketch, key: [(Text, Text)]) {
+  label: Text = seat.disc?.label
+    else seat.aux
+    else if seat.cable is none { seat.sight().name } else { "spare" }
+  expect mark.words == ["{seat.socket}", label, "ch {seat.channel}"]
+  expect mark.is_dashed == (seat.sight() is :empty | :held)
   expect (mark.fill == faulty_red) == (seat.disc?.is_faulty else false)
   if seat.cable is some(cable) and mark.fill != faulty_red {
     expect mark.fill == color_of(cable.name, key)
@@ -157,6 +160,12 @@ fn expect_socket(seat: Seat, mark: Mark, sketch: Sketch, key: [(Text, Text)]) {
   above = sketch.words_within(mark.x, mark.y - 12, 1, 12)
   if seat.cable is some(cable) and seat.pin == 1 {
     expect above == [copy cable.name]
+  } else if seat.sight() is :aux {
+    expect above == ["aux"]
+  } else if seat.sight() is :held
+      and seat.owner is some(owner)
+      and (previous?.sight() != :held or previous?.owner != owner) {
+    expect above == ["for {owner}"]
   } else {
     expect above.is_empty()
   }
@@ -175,6 +184,23 @@ test "the bank diagram agrees with the model" (seed: u64) {
     expect sketch.detail == "{sockets.size} {noun}, from channel {sockets[0].channel}"
     marks = sketch.marks().sorted_by(mark => (mark.y, mark.x))
     expect marks.size == sockets.size
-    for at, seat in sockets { expect_socket(seat, marks[at], sketch, key) }
+    for at, seat in sockets {
+      expect_socket(seat, sockets.get(at - 1), marks[at], sketch, key)
+    }
+  }
+}
+
+test "each kind of socket has its own look, and is in the key only if it's drawn" (seed: u64) {
+  output.Trial { wired, seats, .. } = output.trial(seed) else return
+  picture = output.contents(wired, "banks.svg")
+  marks = sketches(picture).flat_map(sketch => sketch.marks().sorted_by(mark => (mark.y, mark.x)))
+  var sights = Map<Text, Sight>()
+  for index, seat in seats {
+    shown = sights.get_or_insert(marks[index].fill, seat.sight())
+    expect shown == seat.sight()
+  }
+
+  for sight in [Sight.aux, Sight.dead, Sight.held] {
+    expect picture.contains(": {sight.name}") == seats.any(seat => seat.sight() == sight)
   }
 }

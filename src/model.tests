@@ -32,12 +32,20 @@ pub data Ward {
   discs: List<Disc> = [],
   groups: List<Team> = [],
   is_contact_first: Bool = false,
+  fixed: Map<Text, Int> = Map(),  // Pin 1's channel, by the cable's name.
+  auxes: Map<Int, Text> = Map(),  // Names, by channel.
+  dead: Set<Int> = Set(),         // Channels.
 }
 
 pub fn Disc.works(self) -> Bool { @is_plugged and not @is_faulty }
 
+// A test that calls this runs twice: without plug, aux and dead lines, and with them.
 pub fn random_ward(seed: u64) -> Ward {
-  var rng = random.new(seed), ward = Ward {}
+  if each(false, true) { reserved_ward(seed) } else { plain_ward(seed) }
+}
+
+fn ward_without_banks(edit rng: random.Rng) -> Ward {
+  var ward = Ward {}
   for name in ["G", "GG", "H'"][..1 + rng.below(3)] { ward.add_electrode(name, edit rng) }
   for _ in 0..rng.below(3) {
     labels = ward.add_contact_line("faulty", edit rng)
@@ -58,11 +66,100 @@ pub fn random_ward(seed: u64) -> Ward {
     ward.text += "polarity average-minus-contact\n"
   }
 
+  ward
+}
+
+fn plain_ward(seed: u64) -> Ward {
+  var rng = random.new(seed), ward = ward_without_banks(edit rng)
+
   // Small wards mostly fit in order by chance, so those get a second draw.
   ward.banks = random_banks(ward.pins(), edit rng)
-  if ward.banks_in_order() is not none { ward.banks = random_banks(ward.pins(), edit rng) }
+  if ward.starts_in_order() is not none { ward.banks = random_banks(ward.pins(), edit rng) }
   for bank in ward.banks { ward.text += "bank {bank.name} sockets={bank.sockets}\n" }
   ward
+}
+
+// Some adjacent sockets of a bank that's being made up.
+type Piece = free(Int) | fixed(Cord) | aux(Text) | dead(Int)
+
+// As with a plain ward, one that fits in order gets a second draw.
+fn reserved_ward(seed: u64) -> Ward {
+  var rng = random.new(seed)
+  bare = ward_without_banks(edit rng)
+  ward = with_reserved_banks(bare, edit rng)
+  if ward.starts_in_order() is none { ward } else { with_reserved_banks(bare, edit rng) }
+}
+
+// The free stretches are cut as tightly as a plain ward's banks, and the rest goes between them.
+fn with_reserved_banks(take ward: Ward, edit rng: random.Rng) -> Ward {
+  var pieces = List<Piece>(), loose = List<Int>(), lines = List<Text>()
+  for cable in ward.cables {
+    if rng.below(if cable.is_plugged { 4 } else { 2 }) == 0 {
+      pieces.push(:fixed(cable))
+    } else if cable.is_plugged {
+      loose.push(cable.pins)
+    }
+  }
+
+  for size in random_bank_sizes(loose, edit rng) { pieces.push(:free(size)) }
+  for name in ["ECG", "G01", "dead"][..rng.below(4)] { pieces.push(:aux(name)) }
+  for _ in 0..rng.below(3) { pieces.push(:dead(1 + rng.below(3))) }
+  rng.shuffle(edit pieces)
+  for index, piece in pieces {
+    if index == 0 or rng.below(4) == 0 or (piece is :free(_) and pieces[index - 1] is :free(_)) {
+      ward.banks.push(Rack { name: "B{ward.banks.size}", sockets: 0 })
+    }
+
+    lines.append(ward.add_piece(piece, edit rng))
+  }
+
+  for bank in ward.banks { ward.text += "bank {bank.name} sockets={bank.sockets}\n" }
+  rng.shuffle(edit lines)
+  for line in lines { ward.text += "{line}\n" }
+  ward
+}
+
+// Adds sockets to the end of the last bank, and returns the lines that say what they're for.
+fn Ward.add_piece(edit self, piece: Piece, edit rng: random.Rng) -> List<Text> {
+  channel = @sockets().size + 1
+  edit bank = @banks[@banks.size - 1]
+  socket = bank.sockets + 1
+  var lines = List<Text>()
+  match piece {
+    :free(size) => bank.sockets += size
+    :aux(name) => {
+      bank.sockets += 1
+      @auxes[channel] = name
+      lines.push("aux {name} bank={bank.name} socket={socket}")
+    }
+    :dead(size) => {
+      bank.sockets += size
+      for at in 0..size { _ = @dead.add(channel + at) }
+      lines.push("dead {bank.name} {span(socket, bank.sockets)} {socket + rng.below(size)}")
+    }
+    :fixed(cable) => {
+      bank.sockets += cable.pins
+      @fixed[cable.name] = channel
+      lines.push("plug {cable.name} bank={bank.name} socket={socket}")
+      if not cable.is_plugged {
+        @text = @text.replace("unplugged {cable.name}\n", "")
+        lines.push("unplugged {cable.name}")
+      }
+
+      for at in 0..cable.pins {
+        if rng.below(5) > 0 { continue }
+        _ = @dead.add(channel + at)
+        lines.push("dead {bank.name} {socket + at}")
+        for edit disc in @discs {
+          if disc.is_plugged and disc.cable == cable.name and disc.pin == at + 1 {
+            disc.is_faulty = true
+          }
+        }
+      }
+    }
+  }
+
+  lines
 }
 
 fn random_banks(cables: [Int], edit rng: random.Rng) -> List<Rack> {
@@ -216,24 +313,45 @@ pub fn Ward.touching(self) -> List<(Disc, Disc)> {
 
 pub fn Ward.plugged(self) -> List<Cord> { @cables.filter(cable => cable.is_plugged) }
 
-fn Ward.pins(self) -> List<Int> { @plugged().map(cable => cable.pins) }
+// The plugged cables that have no plug line.
+pub fn Ward.loose(self) -> List<Cord> { @plugged().filter(cable => not @fixed.has(cable.name)) }
 
-// The bank of each plugged cable, if each can go in the first one that has room.
-pub fn Ward.banks_in_order(self) -> List<Text>? {
-  var room = copy @banks, chosen = List<Text>()
-  for pins in @pins() {
-    edit bank = try room.first_where(each => each.sockets >= pins)
-    bank.sockets -= pins
-    chosen.push(bank.name)
+fn Ward.pins(self) -> List<Int> { @loose().map(cable => cable.pins) }
+
+// The channel of each loose cable's pin 1, if each can take the lowest channels where it fits.
+fn Ward.starts_in_order(self) -> List<Int>? {
+  var seats = @sockets(), starts = List<Int>()
+  for cable in @loose() {
+    start = (try seats.first_where(seat => has_room(seats, seat.channel, cable))).channel
+    @insert(edit seats, start, cable)
+    starts.push(start)
   }
 
-  chosen
+  starts
 }
 
-// Follows every amount of room that the banks could have left after each cable.
+fn has_room(seats: [Seat], start: Int, cable: Cord) -> Bool {
+  wanted = seats[start - 1..].first_items(cable.pins)
+  wanted.count(seat => seat.bank == wanted[0].bank and seat.is_free() and seat.cable is none)
+    == cable.pins
+}
+
+fn Ward.insert(self, edit seats: List<Seat>, start: Int, cable: Cord) {
+  for pin in 1..=cable.pins {
+    edit seat = seats[start + pin - 2]
+    seat.cable = cable
+    seat.pin = pin
+    seat.disc = @discs.first_where(disc => disc.cable == cable.name and disc.pin == pin)
+  }
+}
+
+// Follows every amount of room that the free stretches could have left after each cable.
 pub fn Ward.can_fit(self) -> Bool {
-  if @banks_in_order() is not none { return true }
-  var rooms = Set.of([@banks.map(bank => bank.sockets)])
+  if @starts_in_order() is not none { return true }
+  stretches = @sockets()
+    .chunks_by(seat => (copy seat.bank, seat.is_free()))
+    .map(run => run.count(seat => seat.is_free()))
+  var rooms = Set.of([stretches.filter(size => size > 0)])
   for pins in @pins() {
     var next = Set<List<Int>>()
     for room in rooms {
@@ -257,32 +375,47 @@ pub fn span(first: Int, last: Int) -> Text {
 
 pub fn Cord.contacts(self) -> Text { "{@electrode}{span(@first, @last)}" }
 
-// One socket, and what's in it. `pin` is 0 if it's empty.
-pub data Seat { channel: Int, bank: Text, socket: Int, cable: Cord?, pin: Int, disc: Disc? }
+// One socket, and what's in it. `pin` is 0 if it's empty, and `owner` is the fixed cable that
+// covers it, whether or not that's plugged in.
+pub data Seat {
+  channel: Int,
+  bank: Text,
+  socket: Int,
+  owner: Text?,
+  aux: Text?,
+  is_dead: Bool,
+  cable: Cord? = none,
+  pin: Int = 0,
+  disc: Disc? = none,
+}
 
-// Every socket, given the bank of each plugged cable. Any choice that fits will do, unless the
-// cables fit in order.
-pub fn Ward.seats(self, chosen: [Text]) -> List<Seat> {
-  if @banks_in_order() is some(in_order) { expect chosen == in_order }
+fn Seat.is_free(self) -> Bool { @owner is none and @aux is none and not @is_dead }
+
+pub type Sight = pin | aux | dead | held | empty
+
+// What a user should be shown in the socket.
+pub fn Seat.sight(self) -> Sight {
+  if @cable is not none { return :pin }
+  if @aux is not none { return :aux }
+  if @is_dead { :dead } else if @owner is not none { :held } else { :empty }
+}
+
+// Every socket, before any cable is plugged in.
+fn Ward.sockets(self) -> List<Seat> {
   var seats = List<Seat>()
   for bank in @banks {
-    var held = List<(Cord?, Int)>()
-    for index, cable in @plugged() {
-      if chosen[index] != bank.name { continue }
-      for pin in 1..=cable.pins { held.push((cable, pin)) }
-    }
-
-    expect held.size <= bank.sockets
-    held.grow_to(bank.sockets, (none, 0))
-    for at, (cable, pin) in held {
-      disc = @discs.first_where(each => each.cable == cable?.name and each.pin == pin)
+    for socket in 1..=bank.sockets {
+      channel = seats.size + 1
+      owner = @cables.first_where(
+        cable => @fixed.get(cable.name) is some(start) and start <= channel < start + cable.pins
+      )
       seats.push(Seat {
-        channel: seats.size + 1,
+        channel,
         bank: bank.name,
-        socket: at + 1,
-        cable,
-        pin,
-        disc,
+        socket,
+        owner: owner?.name,
+        aux: @auxes.get(channel),
+        is_dead: @dead.has(channel),
       })
     }
   }
@@ -290,9 +423,48 @@ pub fn Ward.seats(self, chosen: [Text]) -> List<Seat> {
   seats
 }
 
+// Every socket, given the channel of each loose cable's pin 1. Unless the cables fit in order, any
+// choice will do that fills each free stretch from its start, in listed order.
+pub fn Ward.seats(self, starts: [Int]) -> List<Seat> {
+  if @starts_in_order() is some(in_order) { expect starts == in_order }
+  var seats = @sockets()
+  for index, cable in @loose() {
+    start = starts[index]
+    expect has_room(seats, start, cable)
+    if seats[start - 1].socket > 1 {
+      expect not seats[start - 2].is_free() or seats[start - 2].cable is not none
+    }
+
+    @insert(edit seats, start, cable)
+  }
+
+  for cable in @plugged() {
+    if @fixed.get(cable.name) is some(start) { @insert(edit seats, start, cable) }
+  }
+
+  seats
+}
+
 test "the random descriptions often need their cables rearranged, and sometimes can't fit" {
-  wards = List.filled_by(200, seed => random_ward(u64(seed)))
-  expect wards.count(ward => ward.banks_in_order() is not none) > 50
-  expect wards.count(ward => ward.banks_in_order() is none and ward.can_fit()) > 40
+  is_plain = each(true, false)
+  wards = List.filled_by(200, seed => if is_plain {
+    plain_ward(u64(seed))
+  } else {
+    reserved_ward(u64(seed))
+  })
+
+  expect wards.count(ward => ward.starts_in_order() is not none) > 50
+  expect wards.count(ward => ward.starts_in_order() is none and ward.can_fit()) > 40
   expect wards.count(ward => not ward.can_fit()) > 10
+}
+
+test "the random descriptions have dead sockets with a contact, with a spare pin, held and bare" {
+  dead = List
+    .filled_by(200, seed => reserved_ward(u64(seed)))
+    .filter_map(ward => ward.seats(try ward.starts_in_order()))
+    .flat_map(seats => seats.filter(seat => seat.is_dead))
+  expect dead.count(seat => seat.disc is not none) > 5
+  expect dead.count(seat => seat.cable is not none and seat.disc is none) > 5
+  expect dead.count(seat => seat.cable is none and seat.owner is not none) > 5
+  expect dead.count(seat => seat.owner is none) > 5
 }

@@ -57,8 +57,15 @@ fn model_channels(seats: [Seat]) -> List<Text> {
       status = if disc.is_faulty { "faulty" } else { "good" }
       "{seat.channel},{disc.label},{status},{socket},{disc.electrode},{disc.number},{disc.row},{disc.column}"
     } else {
-      status = if seat.cable is none { "empty" } else { "spare" }
-      "{seat.channel},unused.{seat.channel},{status},{socket},,,,"
+      status = match seat.sight() {
+        :pin => "spare"
+        :aux => "aux"
+        :dead => "dead"
+        :held | :empty => "empty"
+      }
+
+      label: Text = seat.aux else "unused.{seat.channel}"
+      "{seat.channel},{label},{status},{socket},,,,"
     }
   })
 }
@@ -115,7 +122,7 @@ fn model_averages(ward: Ward, teams: [Team]) -> List<Text> {
 pub data Trial { ward: Ward, wired: Wiring, channels: List<ChannelRow>, seats: List<Seat> }
 
 // Returns none if the cables are refused, as they must be exactly when there's no fit. The model
-// takes only the choice of banks from the program, and from the table that the user gets.
+// takes only the loose cables' places from the program, and from the table that the user gets.
 pub fn trial(seed: u64) -> Trial? {
   ward = model.random_ward(seed)
   listed = description.parse(ward.text)
@@ -125,12 +132,12 @@ pub fn trial(seed: u64) -> Trial? {
   }
 
   channels = csv.decode<ChannelRow>(contents(wired, "channels.csv"), ',')
-  chosen: List<Text> = ward.plugged().map(cable => {
+  starts = ward.loose().map(cable => {
     row = channels.first_where(each => each.cable == cable.name) else panic("a cable is missing")
-    copy row.bank
+    row.channel
   })
 
-  seats = ward.seats(chosen)
+  seats = ward.seats(starts)
   Trial { ward, wired, channels, seats }
 }
 
@@ -174,12 +181,18 @@ test "the neighbor table agrees with the model" (seed: u64) {
   expect body(wired, "neighbors.csv").sorted() == rows.sorted()
 }
 
-// The chart's line for the sockets that one cable takes, or for a bank's empty ones.
+fn vacant_words(seat: Seat) -> Text {
+  if seat.aux is some(name) { return "(aux) {name}" }
+  if seat.is_dead { return "(dead)" }
+  if seat.owner is some(cable) { "(empty) held for {cable}" } else { "(empty)" }
+}
+
+// The chart's line for the sockets that one cable takes, or for some with no pins that are alike.
 fn chart_line(run: [Seat]) -> Text {
   first = run[0]
   last = run[run.size - 1]
   position = "{first.bank} {span(first.socket, last.socket)} {span(first.channel, last.channel)}"
-  cable = first.cable else return "{position} (empty)"
+  cable = first.cable else return "{position} {vacant_words(first)}"
   faulty = run.filter_map(seat => seat.disc).filter(disc => disc.is_faulty)
   spare = run.count(seat => seat.disc is none)
   var notes = List<Text>()
@@ -194,7 +207,9 @@ fn chart_line(run: [Seat]) -> Text {
 
 test "the plug chart agrees with the model" (seed: u64) {
   Trial { ward, wired, seats, .. } = trial(seed) else return
-  plugged = seats.chunks_by(seat => (copy seat.bank, seat.cable)).map(run => chart_line(run))
+  plugged = seats
+    .chunks_by(seat => (copy seat.bank, "{seat.cable?.name else vacant_words(seat)}"))
+    .map(run => chart_line(run))
   unplugged = ward.cables
     .filter(cable => not cable.is_plugged)
     .map(cable => "- - - {cable.name} {cable.contacts()} leave unplugged")
