@@ -1,4 +1,4 @@
-// chanmap DESCRIPTION [--out FOLDER [--replace]]
+// chanmap DESCRIPTION [--out FOLDER [--replace] | --freeze]
 //
 // Reads a description of electrodes and amplifier banks, prints the plug chart, and saves the
 // channel files.
@@ -20,7 +20,10 @@ data Options {
   description: cli.File,
   out: cli.File?,  // also save the chart, tables and diagrams in this folder
   replace: Bool,   // replace an earlier run's files in that folder
-} where not replace or out is not none, "--replace needs --out"
+  freeze: Bool,    // in place of the chart, print plug lines that fix each cable where it is
+}
+  where not replace or out is not none, "--replace needs --out",
+    not freeze or out is none, "--freeze can't be used with --out"
 
 Options is cli.Cli { description as "DESCRIPTION", out as "-o --out FOLDER" }
 
@@ -75,8 +78,14 @@ fn run(options: Options) {
   wired = read_wiring(options.description)
   warn_of_missing_averages(wired)
   if options.out is some(folder) { save(wired, folder, options) }
-  io.write_stdout(plug_chart.text(wired)) catch e {
-    fail Failure.bad_file("the chart wasn't printed in full: {e.unquoted()}")
+  (what, text) = if options.freeze {
+    ("list of plug lines", plug_chart.plug_lines(wired))
+  } else {
+    ("chart", plug_chart.text(wired))
+  }
+
+  io.write_stdout(text) catch e {
+    fail Failure.bad_file("the {what} wasn't printed in full: {e.unquoted()}")
   }
 }
 

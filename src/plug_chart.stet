@@ -87,3 +87,21 @@ fn sockets(wired: Wiring, block: Block) -> Text {
   first = wired.channels[block.start].socket
   range(first, first + block.size - 1)
 }
+
+// The lines that would fix each plugged-in cable that isn't fixed yet. An empty line comes first,
+// since they're appended to a description whose last line may not have ended.
+pub fn plug_lines(wired: Wiring) -> Text {
+  listed = wired.equipment
+  var lines: List<Text> = List.filled(wired.cables.size, "")
+  for block in wired.blocks() {
+    index = block.cable else continue
+    cable = wired.cables[index]
+    if listed.plugs.has(cable) { continue }
+    socket = wired.channels[block.start].socket
+    lines[index] =
+      "plug {listed.cable_label(cable)} bank={listed.banks[block.bank].name} socket={socket}\n"
+  }
+
+  joined = lines.join("")
+  if joined.is_empty() { "" } else { "\n{joined}" }
+}
