@@ -1,14 +1,18 @@
 // Chooses a bank for each cable, so that no bank has more pins than sockets.
 import ./layout { Count }
 
+// What the search settles first. Both orders find a fit if there is one, but not always the same.
+// Going by the smallest bank is much quicker when the banks have many different sizes.
+pub type Order = largest_cable | smallest_bank
+
 // Takes each cable's pins and each bank's sockets, and returns the index of each cable's bank.
 // Returns none only if there's no way to fit them all.
-pub fn choose_banks(cables: [Count], banks: [Count]) -> List<Size>? {
+pub fn choose_banks(cables: [Count], banks: [Count], order: Order = :largest_cable) -> List<Size>? {
   claim if result is some(chosen) {
     chosen.size == cables.size and every bank in chosen { bank < banks.size }
   }
 
-  first_fit(cables, banks) else rearrange(cables, banks)
+  first_fit(cables, banks) else rearrange(cables, banks, order)
 }
 
 // Each cable goes in the first bank that has room, so one that's added last moves no other.
@@ -25,8 +29,8 @@ fn first_fit(cables: [Count], banks: [Count]) -> List<Size>? {
 
 // The search decides how many cables of each size a bank gets. Cables of one size then go to those
 // banks in order, which keeps an electrode's cables together as far as the sizes allow.
-fn rearrange(cables: [Count], banks: [Count]) -> List<Size>? {
-  var search = Search { cables: stock_of(cables), banks: stock_of(banks) }
+fn rearrange(cables: [Count], banks: [Count], order: Order) -> List<Size>? {
+  var search = Search { order, cables: stock_of(cables), banks: stock_of(banks) }
   if not search.fill_remaining_banks() { return none }
 
   var quotas = banks.map(sockets => search.take_load(sockets)), chosen = List<Size>()
@@ -57,6 +61,7 @@ data Load { sockets: Int, cables: Map<Int, Int> }
 // An exhaustive search, which fills one bank at a time. It only counts cables and banks by size,
 // so it never tries two arrangements that differ by a swap of equals.
 type Search {
+  order: Order,
   cables: List<Stock>,
   banks: List<Stock>,
   dead_ends: Set<List<Int>> = Set(),
@@ -70,27 +75,54 @@ fn Search.fill_remaining_banks(edit self) -> Bool {
   state = (@cables + @banks).map(stock => stock.left)
   if @dead_ends.has(state) or @is_hopeless(@cables[largest].size) { return false }
 
-  // The largest cable has to go somewhere, so the next bank to fill is the one that holds it.
   slack = units(@banks, 1) - units(@cables, 1)
+  has_fit = match @order {
+    :largest_cable => @place_cable(largest, slack)
+    :smallest_bank => @fill_smallest_bank(slack)
+  }
+
+  if not has_fit { @dead_ends.add(state) }
+  has_fit
+}
+
+// The largest cable has to go somewhere, so the next bank to fill is the one that holds it.
+fn Search.place_cable(edit self, largest: Size, slack: Int) -> Bool {
   var taken = List.filled(@cables.size, 0)
   taken[largest] = 1
   @cables[largest].left -= 1
   for index in 0..@banks.size {
-    sockets = @banks[index].size
-    room = sockets - @cables[largest].size
+    room = @banks[index].size - @cables[largest].size
     if @banks[index].left == 0 or room < 0 { continue }
-    @banks[index].left -= 1
-    if @top_up(edit taken, largest, room, slack) {
-      cables = Map.of_pairs(List.filled_by(taken.size, at => (@cables[at].size, taken[at])))
-      @loads.push(Load { sockets, cables })
-      return true
-    }
-
-    @banks[index].left += 1
+    if @fill_bank(index, edit taken, largest, room, slack) { return true }
   }
 
   @cables[largest].left += 1
-  @dead_ends.add(state)
+  false
+}
+
+fn Search.fill_smallest_bank(edit self, slack: Int) -> Bool {
+  index = @banks.find_last_where(bank => bank.left > 0) else return false
+  var taken = List.filled(@cables.size, 0)
+  @fill_bank(index, edit taken, 0, @banks[index].size, slack)
+}
+
+// Uses up one of the banks at `index`, if `top_up` finds a fit that way.
+fn Search.fill_bank(
+  edit self,
+  index: Size,
+  edit taken: List<Int>,
+  from: Size,
+  room: Int,
+  slack: Int,
+) -> Bool {
+  @banks[index].left -= 1
+  if @top_up(edit taken, from, room, slack) {
+    cables = Map.of_pairs(List.filled_by(taken.size, at => (@cables[at].size, taken[at])))
+    @loads.push(Load { sockets: @banks[index].size, cables })
+    return true
+  }
+
+  @banks[index].left += 1
   false
 }
 

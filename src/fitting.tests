@@ -14,11 +14,11 @@ test "cables are rearranged if they don't fit in the order they're listed" {
 }
 
 test "a fit is found where taking the largest cable first fails" {
-  expect_fit([10, 8, 8, 6, 4, 4], [20, 20])
+  expect_fit([10, 8, 8, 6, 4, 4], [20, 20], each(Order.all))
 }
 
-fn expect_fit(cables: [Count], banks: [Count]) {
-  chosen = choose_banks(cables, banks) else panic("no fit was found")
+fn expect_fit(cables: [Count], banks: [Count], order: Order) {
+  chosen = choose_banks(cables, banks, order) else panic("no fit was found")
   expect chosen.size == cables.size
   var used = List.filled(banks.size, 0)
   for index, bank in chosen { used[bank] += cables[index] }
@@ -38,6 +38,7 @@ fn can_fit(cables: [Count], edit room: List<Int>) -> Bool {
 }
 
 test "a tight fit is found exactly when trying everything finds one" {
+  order = each(Order.all)
   var rng = random.new(1), fits = 0, rearranged = 0
   for _ in 0..4000 {
     cables: List<Count> = List.filled_by(2 + rng.below(8), _ => 1 + rng.below(12))
@@ -46,11 +47,11 @@ test "a tight fit is found exactly when trying everything finds one" {
     banks: List<Count> = List.filled_by(bank_count, _ => max(1, share - 2 + rng.below(7)))
     var room: List<Int> = banks.map(sockets => Int(sockets))
     if can_fit(cables, edit room) {
-      expect_fit(cables, banks)
+      expect_fit(cables, banks, order)
       fits += 1
       if first_fit(cables, banks) is none { rearranged += 1 }
     } else {
-      expect choose_banks(cables, banks) is none
+      expect choose_banks(cables, banks, order) is none
     }
   }
 
@@ -60,6 +61,7 @@ test "a tight fit is found exactly when trying everything finds one" {
 
 // These are too large to try everything, and make the search back out of banks that it has filled.
 test "cables that were cut from the banks' own sizes are always fitted" {
+  order = each(Order.all)
   var rng = random.new(2)
   for _ in 0..1000 {
     var cables = List<Count>(), banks = List<Count>()
@@ -70,17 +72,30 @@ test "cables that were cut from the banks' own sizes are always fitted" {
     }
 
     rng.shuffle(edit cables)
-    expect_fit(cables, banks)
+    expect_fit(cables, banks, order)
   }
 }
 
 test "large amplifiers are settled without trying everything" {
+  order = each(Order.all)
   var even = List<Count>()
   for index in 0..100 { even.push(4 + index % 7 * 2) }
 
   // These have 990 pins, and even cables can use 992 of the 1,008 sockets.
-  expect_fit(even, List.filled(16, 63))
+  expect_fit(even, List.filled(16, 63), order)
   even.push(4)
-  expect choose_banks(even, List.filled(16, 63)) is none
-  expect choose_banks(List.filled(33, 12) + List.filled(20, 4), List.filled(16, 32)) is none
+  expect choose_banks(even, List.filled(16, 63), order) is none
+  expect choose_banks(List.filled(33, 12) + List.filled(20, 4), List.filled(16, 32), order) is none
+}
+
+// Sixteen dead sockets cut eight banks of 64 into these. The cables need every pair of sockets, and
+// none can use the pair in the smallest stretch.
+test "many stretches of different sizes are settled without trying everything" {
+  stretches: List<Count> = [
+    3, 4, 5, 9, 12, 12, 13, 13, 14, 15, 15, 17, 20, 21, 21, 22, 23, 27, 30, 35, 36, 39, 42, 48,
+  ]
+  var cables = List<Count>()
+  for (count, pins) in [(8, 4), (13, 6), (18, 8), (10, 10), (8, 16)] { cables.grow_by(count, pins) }
+  expect choose_banks(cables, stretches, :smallest_bank) is none
+  expect_fit(cables[1..], stretches, :smallest_bank)
 }

@@ -77,6 +77,8 @@ fn choose_stretches(listed: Equipment, cables: [Cable], sizes: [Count]) -> List<
     fail Misfit.cable_too_large(listed.cable_label(cable), cable.pins, largest)
   }
 
-  fitting.choose_banks(cables.map(cable => cable.pins), sizes)
+  // A description with only free sockets has to keep the chart that it has always had.
+  order: fitting.Order = if listed.is_all_free() { :largest_cable } else { :smallest_bank }
+  fitting.choose_banks(cables.map(cable => cable.pins), sizes, order)
     else fail Misfit.would_split(pins, sockets)
 }
