@@ -5,21 +5,22 @@ import ./equipment { Contact, Electrode, Neighbors }
 import ./layout { Layout }
 import ./montage
 import ./plug_chart
-import ./wiring { Wiring }
+import ./wiring { Block, Wiring }
 
 const pitch = 64
 const radius = 24
 const line_height = 18
 
 pub fn svg(wired: Wiring) -> Text {
-  panels = List.filled_by(wired.equipment.electrodes.size, index => panel(wired, index))
+  blocks = wired.blocks()
+  panels = List.filled_by(wired.equipment.electrodes.size, index => panel(wired, blocks, index))
   drawing.page("Electrodes", panels, [
     "Each contact shows its number and channel, in the color of its cable. A line joins neighbors that are compared.",
     "Solid red: faulty, and given no weight. Dashed: unplugged.",
   ])
 }
 
-fn panel(wired: Wiring, index: Size) -> Panel {
+fn panel(wired: Wiring, blocks: [Block], index: Size) -> Panel {
   electrode = wired.equipment.electrodes[index]
   sheet = electrode.layout
   var width = sheet.columns * pitch + 8, height = sheet.rows * pitch + 8
@@ -44,7 +45,7 @@ fn panel(wired: Wiring, index: Size) -> Panel {
   }
 
   height += 4
-  for block in wired.blocks() {
+  for block in blocks {
     cable = block.cable else continue
     if wired.cables[cable].electrode != index { continue }
     text = plug_chart.summary(wired, block, cable)
