@@ -24,6 +24,8 @@ pub fn parse(text: Str) -> Equipment {
   claim if succeeds { result.banks.sum(bank => bank.sockets) <= 8192 }
   claim if succeeds { contacts_in(result.electrodes) <= 8192 }
 
+  claim if succeeds { equipment.are_apart(result.plugs, result.auxes) }
+
   var listed = Equipment {}
   for index, line in with_plain_line_ends(text.trim_prefix("\u{feff}")).lines() {
     // A # inside a word, as in G#5, is a slip, and mustn't hide the rest of the line.
@@ -58,6 +60,10 @@ fn with_plain_line_ends(text: Str) -> Text {
 fn add_statement(edit listed: Equipment, keyword: Str, words: [Str]) {
   claim if succeeds and contacts_in((old listed).electrodes) <= 8192 {
     contacts_in(listed.electrodes) <= 8192
+  }
+
+  claim if succeeds and equipment.are_apart((old listed).plugs, (old listed).auxes) {
+    equipment.are_apart(listed.plugs, listed.auxes)
   }
 
   match keyword {
@@ -324,6 +330,16 @@ fn dead_aux(listed: Equipment, name: Str, socket: Socket) -> Problem {
 
 // Refuses sockets that an earlier line gave to something else.
 fn check_unshared(listed: Equipment, name: Str, wanted: Stretch) {
+  claim if succeeds {
+    every cable, start in listed.plugs {
+      not wanted.has(start) and not cable.covers(start, wanted.start)
+    }
+  }
+
+  claim if succeeds {
+    every socket, _ in listed.auxes { not wanted.has(socket) }
+  }
+
   for cable, start in listed.plugs {
     // If two stretches overlap, they do so where the later one starts.
     socket = Socket { bank: start.bank, number: max(start.number, wanted.start.number) }

@@ -35,12 +35,43 @@ pub fn Stretch.has(self, socket: Socket) -> Bool {
   @start.bank == socket.bank and @start.number <= socket.number <= @last()
 }
 
+// Whether the cable has a pin in `socket` when its pin 1 is in `start`.
+pub spec fn Cable.covers(self, start: Socket, socket: Socket) -> Bool {
+  socket.bank == start.bank and start.number <= socket.number < start.number + @pins
+}
+
+pub spec fn Equipment.is_free(self, socket: Socket) -> Bool {
+  not @dead.has(socket)
+    and not @auxes.has(socket)
+    and every cable, start in @plugs { not cable.covers(start, socket) }
+}
+
+// Whether the socket is kept for a fixed cable that's unplugged.
+pub spec fn Equipment.is_held(self, socket: Socket) -> Bool {
+  any cable, start in @plugs {
+    cable.covers(start, socket) and not @plugged_cables().has(cable)
+  }
+}
+
+// No fixed cable shares a socket with another, or with an aux.
+pub spec fn are_apart(plugs: Map<Cable, Socket>, auxes: Map<Socket, Text>) -> Bool {
+  every cable, start in plugs {
+    (every socket, _ in auxes { not cable.covers(start, socket) })
+      and every other, other_start in plugs {
+        other == cable or not cable.covers(start, other_start)
+      }
+  }
+}
+
 // What the description keeps a socket for. One that's held for a cable stays empty while that cable
 // is unplugged.
 pub type Role = free | held(Cable) | aux(Text) | dead
 
 // A dead socket is `dead` even if a fixed cable covers it.
 pub fn Equipment.role(self, socket: Socket) -> Role {
+  claim (result is :free) == @is_free(socket)
+  claim (result is :dead) == @dead.has(socket)
+
   if @dead.has(socket) { return :dead }
   if @auxes.get(socket) is some(name) { return :aux(name) }
   for cable, start in @plugs {

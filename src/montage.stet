@@ -35,6 +35,14 @@ pub fn Recipe.weights(self, wired: Wiring) -> List<Int> {
       or (wired.channels[index].contact() is some(contact) and not wired.is_faulty(contact))
   }
 
+  // No held, aux or dead channel does.
+  claim every index, weight in result {
+    socket = wired.channels[index].place()
+    listed = wired.equipment
+    if listed.is_held(socket) or listed.auxes.has(socket) or listed.dead.has(socket) { weight == 0 }
+  }
+
+  proof wiring.keeps_sockets_clear(wired)
   var weights = List.filled(wired.channels.size, 0)
   add_weight(edit weights, @plus, @minus.size)
   add_weight(edit weights, @minus, -@plus.size)

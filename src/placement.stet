@@ -22,8 +22,27 @@ pub fn Misfit.message(self, is_all_free: Bool) -> Text {
   }
 }
 
+// Whether `size` sockets from `start` on are all free.
+pub spec fn is_free_from(listed: Equipment, start: Socket, size: Int) -> Bool {
+  every socket: Socket {
+    if socket.bank == start.bank and start.number <= socket.number < start.number + size {
+      listed.is_free(socket)
+    }
+  }
+}
+
 // The socket for pin 1 of each of these cables, and of any other that's fixed.
 pub fn place(listed: Equipment, cables: [Cable]) -> Map<Cable, Socket> {
+  claim if succeeds {
+    every cable, start in listed.plugs { result.get(cable) == start }
+  }
+
+  claim if succeeds {
+    every cable, start in result {
+      listed.plugs.has(cable) or is_free_from(listed, start, cable.pins)
+    }
+  }
+
   loose = cables.filter(cable => not listed.plugs.has(cable))
   stretches = free_stretches(listed)
   chosen = choose_stretches(listed, loose, stretches.map(stretch => stretch.size))
@@ -31,6 +50,11 @@ pub fn place(listed: Equipment, cables: [Cable]) -> Map<Cable, Socket> {
   // A stretch's cables follow each other from its start, in the order of the description.
   var starts = listed.plugs, used = List.filled(stretches.size, 0)
   for index, cable in loose {
+    invariant every count in used { count >= 0 }
+    invariant every placed, start in starts {
+      listed.plugs.has(placed) or is_free_from(listed, start, placed.pins)
+    }
+
     at = chosen[index]
     Stretch { start, size } = stretches[at]
     starts[cable] = Socket { bank: start.bank, number: start.number + used[at] }
@@ -45,10 +69,14 @@ pub fn place(listed: Equipment, cables: [Cable]) -> Map<Cable, Socket> {
 
 // Each is as long as it can be, and they're in the order of their channels.
 fn free_stretches(listed: Equipment) -> List<Stretch> {
+  claim every stretch in result { is_free_from(listed, stretch.start, stretch.size) }
+
   var stretches = List<Stretch>()
   for index, bank in listed.banks {
     var first = 1
     for number in 1..bank.sockets + 2 {
+      invariant is_free_from(listed, Socket { bank: index, number: first }, number - first)
+
       if number <= bank.sockets and listed.role(Socket { bank: index, number }) is :free {
         continue
       }

@@ -43,6 +43,21 @@ pub type Wiring {
   // Every pin of every cable has a socket, even a spare one.
   claim every index, cable in @cables { has_every_pin(@channels, index, cable) }
   claim is_index_of(@indexes, @channels)
+  // A fixed cable is exactly where its line says, and any other has only free sockets.
+  claim every channel in @channels { channel.is_allowed(@equipment, @cables) }
+  claim equipment.are_apart(@equipment.plugs, @equipment.auxes)
+  claim every channel in @channels { channel.knows_if_dead(@equipment) }
+
+spec fn Channel.is_allowed(self, listed: Equipment, cables: [Cable]) -> Bool {
+  lead = @lead else return true
+  cable = cables.get(lead.cable) else return false
+  start = listed.plugs.get(cable) else return listed.is_free(@place())
+  @bank == start.bank and @socket == start.number + lead.pin - 1
+}
+
+spec fn Channel.knows_if_dead(self, listed: Equipment) -> Bool {
+  (@role is :dead) == listed.dead.has(@place())
+}
 
 spec fn sockets_in(banks: [Bank]) -> Int { banks.sum(bank => bank.sockets) }
 
@@ -102,17 +117,52 @@ spec fn is_in_socket_order(channels: [Channel]) -> Bool {
 }
 
 pub fn connect(take listed: Equipment) -> Wiring {
+  proved require equipment.are_apart(listed.plugs, listed.auxes)
   claim if succeeds { identical(result.equipment, old listed) }
 
   cables = listed.plugged_cables()
   starts = placement.place(listed, cables)
   var channels = empty_channels(listed)
+  spec empty = channels
   for index, cable in cables {
+    invariant has_same_sockets(channels, empty)
+    invariant every contact: Contact {
+      channels_of(channels, contact) == cables[..index].count(each => each.carries(contact))
+    }
+
+    invariant every channel in channels {
+      channel.is_true_to(cables) and channel.follows(cables, starts)
+    }
+
+    invariant every at in 0..index { has_every_pin(channels, at, cables[at]) }
+
     plug_in(edit channels, listed.banks, cable, index, starts[cable])
   }
 
   indexes = index_contacts(channels)
   Wiring { equipment: listed, cables, channels, indexes }
+}
+
+spec fn channels_of(channels: [Channel], contact: Contact) -> Int {
+  channels.count(channel => channel.contact() == contact)
+}
+
+// The two differ only in what's plugged in.
+spec fn has_same_sockets(channels: [Channel], others: [Channel]) -> Bool {
+  channels.size == others.size and every at, channel in channels {
+    channel.bank == others[at].bank
+      and channel.socket == others[at].socket
+      and channel.role == others[at].role
+  }
+}
+
+// The channel's pin is as far from its cable's start as it should be.
+spec fn Channel.follows(self, cables: [Cable], starts: Map<Cable, Socket>) -> Bool {
+  lead = @lead else return true
+  cable = cables.get(lead.cable) else return false
+  starts.get(cable) is some(start)
+    and @bank == start.bank
+    and @socket == start.number + lead.pin - 1
 }
 
 fn index_contacts(channels: [Channel]) -> Map<Contact, Size> {
@@ -127,8 +177,17 @@ fn index_contacts(channels: [Channel]) -> Map<Contact, Size> {
 }
 
 fn empty_channels(listed: Equipment) -> List<Channel> {
+  claim every channel in result {
+    channel.lead is none and channel.is_in(listed.banks) and channel.knows_if_dead(listed)
+  }
+
+  claim result.size == sockets_in(listed.banks) and has_every_socket(result, listed.banks)
+  claim is_in_socket_order(result)
+
   var channels = List<Channel>()
   for index, bank in listed.banks {
+    invariant every channel in channels { channel.bank < index }
+
     channels.append(List.filled_by(bank.sockets, at => Channel {
       bank: index,
       socket: at + 1,
@@ -142,15 +201,60 @@ fn empty_channels(listed: Equipment) -> List<Channel> {
 
 // Puts pin 1 in the socket `start`. `index` is the cable's, in the wiring's list.
 fn plug_in(edit channels: List<Channel>, banks: [Bank], cable: Cable, index: Size, start: Socket) {
-  if start.number < 1 or start.number + cable.pins - 1 > banks[start.bank].sockets {
-    panic("a cable was placed outside its bank")
+  claim has_same_sockets(channels, old channels) and has_every_pin(channels, index, cable)
+  claim every contact: Contact {
+    channels_of(channels, contact)
+      == channels_of(old channels, contact) + if cable.carries(contact) { 1 } else { 0 }
+  }
+
+  claim every at, channel in channels {
+    channel.lead == (old channels)[at].lead
+      or ((old channels)[at].lead is none and channel.has_pin_of(cable, index, start))
   }
 
   first = banks[..start.bank].sum(bank => bank.sockets) + start.number - 1
   for pin in 1..cable.pins + 1 {
+    invariant every contact: Contact {
+      channels_of(channels, contact)
+        == channels_of(old channels, contact)
+          + if cable.carries(contact) and contact.number < cable.first + pin - 1 { 1 } else { 0 }
+    }
+
+    invariant every done in 1..pin {
+      channels.get(first + done - 1)?.lead is some(lead)
+        and lead.cable == index
+        and lead.pin == done
+    }
+
     edit channel = channels[first + pin - 1]
+    if channel.bank != start.bank or channel.socket != start.number + pin - 1 {
+      panic("a cable was placed outside its bank")
+    }
+
     if channel.lead is not none { panic("two pins were placed in one socket") }
     channel.lead = Lead { cable: index, pin, contact: cable.contact_on(pin) }
+  }
+}
+
+spec fn Channel.has_pin_of(self, cable: Cable, index: Int, start: Socket) -> Bool {
+  @lead is some(lead)
+    and lead.cable == index
+    and 1 <= lead.pin <= cable.pins
+    and lead.contact == cable.contact_on(lead.pin)
+    and @bank == start.bank
+    and @socket == start.number + lead.pin - 1
+}
+
+// Nothing at all is plugged into an aux's socket or a held one, and only a fixed cable into a dead
+// one.
+pub proof fn keeps_sockets_clear(wired: Wiring) {
+  claim every channel in wired.channels {
+    if channel.lead is some(lead) {
+      listed = wired.equipment
+      not listed.auxes.has(channel.place())
+        and not listed.is_held(channel.place())
+        and (listed.plugs.has(wired.cables[lead.cable]) or not listed.dead.has(channel.place()))
+    }
   }
 }
 
@@ -159,6 +263,10 @@ pub fn Wiring.channel_of(self, contact: Contact) -> Size? {
   claim (result is not none) == @equipment.is_connected(contact)
   claim if result is some(index) {
     index < @channels.size and @channels[index].contact() == contact
+  }
+
+  claim every index, channel in @channels {
+    if channel.contact() == contact { result == index }
   }
 
   @indexes.get(contact)
