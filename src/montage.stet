@@ -86,6 +86,13 @@ pub fn bipolar(wired: Wiring) -> List<Recipe> {
     recipes.count(recipe => recipe.contacts(wired) == pair) <= pairs.count_of(pair)
   }
 
+  // Each pair that works gets through the filter.
+  prove every pair in pairs {
+    if wired.works(pair.low) and wired.works(pair.high) {
+      any recipe in recipes { recipe.contacts(wired) == pair }
+    }
+  }
+
   recipes
 }
 

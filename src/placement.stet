@@ -51,9 +51,6 @@ pub fn place(listed: Equipment, cables: [Cable]) -> Map<Cable, Socket> {
   var starts = listed.plugs, used = List.filled(stretches.size, 0)
   for index, cable in loose {
     invariant every count in used { count >= 0 }
-    invariant every placed, start in starts {
-      listed.plugs.has(placed) or is_free_from(listed, start, placed.pins)
-    }
 
     at = chosen[index]
     Stretch { start, size } = stretches[at]
@@ -75,8 +72,6 @@ fn free_stretches(listed: Equipment) -> List<Stretch> {
   for index, bank in listed.banks {
     var first = 1
     for number in 1..bank.sockets + 2 {
-      invariant is_free_from(listed, Socket { bank: index, number: first }, number - first)
-
       if number <= bank.sockets and listed.role(Socket { bank: index, number }) is :free {
         continue
       }

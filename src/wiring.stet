@@ -123,9 +123,7 @@ pub fn connect(take listed: Equipment) -> Wiring {
   cables = listed.plugged_cables()
   starts = placement.place(listed, cables)
   var channels = empty_channels(listed)
-  spec empty = channels
   for index, cable in cables {
-    invariant has_same_sockets(channels, empty)
     invariant every contact: Contact {
       channels_of(channels, contact) == cables[..index].count(each => each.carries(contact))
     }
@@ -218,12 +216,6 @@ fn plug_in(edit channels: List<Channel>, banks: [Bank], cable: Cable, index: Siz
       channels_of(channels, contact)
         == channels_of(old channels, contact)
           + if cable.carries(contact) and contact.number < cable.first + pin - 1 { 1 } else { 0 }
-    }
-
-    invariant every done in 1..pin {
-      channels.get(first + done - 1)?.lead is some(lead)
-        and lead.cable == index
-        and lead.pin == done
     }
 
     edit channel = channels[first + pin - 1]
