@@ -57,3 +57,17 @@ same "$(grep -c ',good,' largest/channels.csv)" 8192
 same "$(grep -c '^G' largest/weights-bipolar.csv)" 16192
 same "$(grep -c '^avg' largest/weights-common-average.csv)" 8192
 rm -r largest
+
+# The README's routine, with as many cables as can fit, and a last line that hasn't ended.
+printf 'bank A sockets=8192\ngrid G rows=64 columns=128 first=top-left along=rows cables=1
+unplugged G/1 G/2 G/3\nplug G/1 bank=A socket=100\naux ECG bank=A socket=32\ndead A 5' > frozen.txt
+"$PROGRAM" frozen.txt > chart
+"$PROGRAM" frozen.txt --freeze >> frozen.txt
+same "$(grep -c '^plug' frozen.txt)" 8190
+"$PROGRAM" frozen.txt | diff chart -
+"$PROGRAM" frozen.txt --freeze > again
+test ! -s again
+echo 'unplugged G/4' >> frozen.txt
+"$PROGRAM" frozen.txt > later
+grep -v ' G/4\( \|$\)' chart > others
+grep -v ' G/4\( \|$\)' later | diff others -
