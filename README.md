@@ -7,6 +7,7 @@ weight tables, and labeled diagrams, for research recordings.
     tmp/main examples/ward.txt                        # prints the plug chart
     tmp/main examples/ward.txt --out tmp/maps         # also saves all the files
     tmp/main examples/ward.txt --out tmp/maps --replace
+    tmp/main examples/ward.txt --freeze               # prints lines that fix the cables in place
 
 It exits with 1 if the description is wrong or its cables can't fit, and with 2 for a wrong option
 or a file that can't be read or saved.
@@ -24,6 +25,10 @@ or a file that can't be read or saved.
     group Temporal AT PT G1..8
     polarity contact-minus-average
 
+    plug G/2 bank=A socket=17
+    aux ECG bank=B socket=16
+    dead B 5 14..15
+
 | Word | Meaning |
 |-|-|
 | `#` | At the start of a word, it makes the rest of the line a comment. |
@@ -35,17 +40,43 @@ or a file that can't be read or saved.
 | `unplugged` | Cables that are left out. Their contacts have no channel. |
 | `group` | A name, and then contacts to average together. |
 | `polarity` | The sign of average recipes: `average-minus-contact` (the default), or `contact-minus-average`, **which is what most EEG software expects**. |
+| `plug` | Fixes a cable with pin 1 in that socket, and its other pins, even spare ones, following in that bank. If the cable is also `unplugged`, its sockets are *held*: they stay empty, and nothing else may use them. |
+| `aux` | Gives one socket to another signal. Its channel has that label, and no weight. The name can't match, in any case, another aux, a contact's label, `recipe` or `divisor`. |
+| `dead` | A bank, and then its broken sockets. They keep their channel numbers. Only a `plug` line can put a pin in one, and a contact that's plugged in there is faulty. |
+
+Cables with no `plug` line are taken in listed order. Each takes the lowest channels where it fits
+whole, in adjacent sockets of one bank that aren't fixed, held, aux or dead. If that fails, only
+those cables are rearranged.
+
+It's a mistake to give a cable two `plug` lines, to give a socket to two `plug` or `aux` lines, or to
+put an aux in a dead socket. The later line is the one that's reported.
 
 All the banks together may have at most 8,192 sockets. All the electrodes together may have at most
 8,192 contacts, counting faulty and unplugged ones, but not spare pins. The line that takes either
 total past its limit is reported as a mistake.
 
+## Keeping cables where they are
+
+A cable with no `plug` line may get other channels when the description changes. So once the cables
+are plugged in, and **before you change the description,** fix them all. Here `chanmap` is tmp/main.
+
+    chanmap ward.txt --out maps               # Plug the cables in as the chart says.
+    chanmap ward.txt --freeze >> ward.txt     # Note the >>, since > would empty the file.
+    echo 'unplugged G/1' >> ward.txt          # Days later, a cable is taken out.
+    chanmap ward.txt --out maps-day3          # Every other contact keeps its channel.
+
+In place of the chart, `--freeze` prints an empty line, and then a `plug` line for each plugged-in
+cable that has none. Appending them changes nothing in the chart or the files. It prints nothing if
+there's no such cable or the description is refused, so run it again whenever you add a cable. It
+can't be used with `--out`. If it says that its lines weren't printed in full, as on a full disk,
+remove the last one, which may be cut short, before you run it again.
+
 ## The files
 
 | File | What it has |
 |-|-|
-| plug-chart.txt | Which cable goes in which sockets. Pin 1 goes in the lowest. |
-| channels.csv | Each channel's socket, cable, contact and place, and whether it's `good`, `faulty`, a `spare` pin or `empty`. |
+| plug-chart.txt | Which cable goes in which sockets. Pin 1 goes in the lowest. Aux, dead and held sockets have rows of their own. |
+| channels.csv | Each channel's socket, cable, contact and place, and whether it's `good`, `faulty`, a `spare` pin, `aux`, `dead` with no pin, or `empty`, as a held one is. |
 | neighbors.csv | Each two neighbors, their channels, and whether they're `compared`, `faulty` or `unplugged`. |
 | weights-bipolar.csv | Each contact less its higher-numbered neighbor, along rows and columns. |
 | weights-common-average.csv | Each contact against the average of all the contacts. |
@@ -87,13 +118,16 @@ files, and then gives the drafts their names.
   twice.
 - Every socket has a channel, used or not, and the channels run through the banks in order.
 - All of a cable's pins, even spare ones, are in one bank, in order, with no gaps.
+- A fixed cable that's plugged in is exactly where its line says. No cable has a pin in a held or
+  aux socket, and only a fixed one can have a pin in a dead socket.
+- A contact is faulty exactly if it's listed as faulty, or plugged into a dead socket.
 - Each bipolar recipe is a contact less a higher-numbered one on the same electrode, one step away
   in a row or a column. Every two such contacts that both work have exactly one recipe.
 - An average takes in each of its group's working contacts once and no others, and is divided by
   their number. Each of them has one recipe, with the sign that `polarity` asks for, unless there
   are fewer than two. The common group is all the contacts, and an electrode's is its own.
 - In every montage, only connected contacts that aren't faulty get weight, and each recipe's weights
-  add up to exactly zero.
+  add up to exactly zero. No held, aux or dead channel gets any.
 - Saving removes only names that begin with `.chanmap-draft-` and, if it's asked to replace, the
   nine files' names. It changes nothing in the folder until a check of what's there has passed. It
   has no call that overwrites a file. Passing `--replace` on to it, what the check refuses, that
@@ -107,19 +141,22 @@ with its contacts placed and dealt to cables. They end at the channels, recipes 
 before any becomes text. All the proofs would also hold if every description were refused, so that
 side is left to tests.
 
-**Checked on every run:** no bank is given more pins than it has sockets. The proof that a cable
-stays in its bank rests on this check.
+**Checked on every run:** no stretch of free sockets is given more pins than it has sockets, no pin
+is outside its cable's bank, and no socket is given two pins. The proofs about channels and sockets
+rest on these checks.
 
 **Only tested,** against a separate model (src/model.tests) on random descriptions. These have
-tight banks, mixed cable sizes, ranges, several groups and both polarities.
+tight banks, mixed cable sizes, ranges, several groups and both polarities, and half have `plug`,
+`aux` and `dead` lines.
 - Reading the description, including which contacts are faulty, unplugged or in a named group,
-  and that comments and line ends don't change its meaning.
+  which sockets a line names, and that comments and line ends don't change its meaning.
 - Placing each number by its corner and direction, and which cable it's on.
 - That a fit is found whenever there is one, and that cables stay in order when they can. The search
   is also compared with trying every arrangement, and given larger cases that are known to fit.
 - Writing the files: the CSV, the recipes' names, which averages go in which table, the plug chart,
   the neighbor table, and the labels, lines and colors of both diagrams.
 - The warnings about averages.
+- That appending what `--freeze` prints changes no byte of the chart or files.
 
 **Only tested,** on chosen or random cases:
 - That the line that passes a limit is the one refused, and that one that just reaches it isn't.
@@ -134,4 +171,5 @@ them by name. A file that someone saves over one of them between those two steps
 A thousand channels take about a tenth of a second. Weight tables grow with the square of the
 channels, so 8,192 take about 5 seconds and 500 MB of disk. With `--replace`, the disk needs room for
 both the old files and the new. Fitting can take much longer if a dozen or more banks of mixed sizes
-must be filled almost exactly: one case with 16 banks and ten sizes of cable takes 11 seconds.
+must be filled almost exactly: one case with 16 banks and ten sizes of cable takes 11 seconds. For
+fitting, each stretch of free sockets counts as a bank.
