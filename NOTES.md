@@ -8,7 +8,7 @@
 4. A neighbor pair is two contacts side by side on one electrode. It never jumps between electrodes
    or wraps around a grid's edge.
 5. A faulty contact gets no weight.
-6. Each recipe's weights add up to exactly zero.
+6. Each recipe's weights add up to exactly zero, as they're written, even in decimals.
 7. My output folder never holds a mix of two runs' files, or a half-written one under a real name,
    and nothing else of mine is overwritten.
 8. Saving never removes or changes a file of any other name, whenever it arrives, and my folder
@@ -17,6 +17,8 @@
 10. A fixed cable that's plugged in is exactly where its `plug` line says, whatever else changes.
 11. No other cable has a pin in a held, aux or dead socket, and no such channel ever gets weight.
 12. Appending what `--freeze` prints changes no byte of the chart or files.
+13. A weight that's written in decimals differs from the true one by less than one in its last place.
+14. A valid `decimals` line never gets a description refused, and changes only the weight tables.
 
 ## Other rules
 
@@ -43,6 +45,9 @@
   once.
 - An average with fewer than two working contacts has no recipes. For an electrode or a named group,
   that prints a warning. A weight table with no recipes has just its header.
+- With `decimals`, what's rounded is a row's running total, in channel order, to the nearest, with
+  halves going up. Each weight is the step from the total before it. So all of a group's rows use the
+  same rounded average, while the other polarity may change a last digit as well as the sign.
 - A name starts with a letter, and has only ASCII letters, digits, `_` and `'`. An electrode's can't
   end in a digit. Two banks, or two electrodes or groups, can't have names that differ only in case.
   No electrode or group can be called `all`, in any case, since that's the common average's name.
