@@ -1,4 +1,5 @@
 // Reads the text in which staff describe their equipment. README.md gives the format.
+import ./decimals { Places }
 import ./equipment {
   Bank, CableSizes, Electrode, Equipment, Group, Kind, Polarity, Socket, Span, Stretch, common_name,
 }
@@ -74,11 +75,12 @@ fn add_statement(edit listed: Equipment, keyword: Str, words: [Str]) {
     "unplugged" => unplug(edit listed, words)
     "group" => add_group(edit listed, words)
     "polarity" => set_polarity(edit listed, words)
+    "decimals" => set_decimals(edit listed, words)
     "plug" => add_plug(edit listed, words)
     "aux" => add_aux(edit listed, words)
     "dead" => add_dead(edit listed, words)
     else => fail problem(
-      "a line starts with bank, strip, grid, faulty, unplugged, group, polarity, plug, aux or dead, not '{keyword}'"
+      "a line starts with bank, strip, grid, faulty, unplugged, group, polarity, decimals, plug, aux or dead, not '{keyword}'"
     )
   }
 }
@@ -232,6 +234,17 @@ fn set_polarity(edit listed: Equipment, words: [Str]) {
   if listed.polarity is not none { fail problem("the polarity is given twice") }
   listed.polarity = Polarity.all.first_where(polarity => words == [polarity.word])
     else fail problem("the polarity must be {either(Polarity.all.map(polarity => polarity.word))}")
+}
+
+fn set_decimals(edit listed: Equipment, words: [Str]) {
+  if listed.decimal_places is not none { fail problem("there's already a decimals line") }
+  if words is [word]
+      and word.parse_digits(10) is some(number)
+      and Places.of(number) is some(places) {
+    listed.decimal_places = places
+  } else {
+    fail problem("decimals takes one whole number, from 4 to 9")
+  }
 }
 
 fn unplug(edit listed: Equipment, words: [Str]) {

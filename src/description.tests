@@ -159,6 +159,20 @@ test "refuses a wrong group or polarity" {
     == "the polarity is given twice"
 }
 
+test "reads a decimals line, wherever it is" {
+  var lines: List<Text> = ["bank A sockets=8", "strip decimals contacts=6"]
+  expect parse(lines.join("\n")).decimal_places is none
+  places = each(4..=9)
+  lines.insert(each(0..=2), "decimals {places}")
+  expect parse(lines.join("\n")).decimal_places == places
+}
+
+test "refuses a decimals line that isn't one whole number from 4 to 9, or isn't the first" {
+  rest = each("", "0", "3", "10", "-6", "+6", "6.0", "six", "6 6", "=6", "18446744073709551622")
+  expect complaint("decimals {rest}") == "decimals takes one whole number, from 4 to 9"
+  expect complaint("decimals 6\ndecimals {each(6, 7)}") == "there's already a decimals line"
+}
+
 test "refuses the name that the common average has in recipes" {
   name = each("all", "All")
   expect complaint(each("group {name} S1..2", "strip {name} contacts=2"))
@@ -209,6 +223,7 @@ test "a stray character in a word never hides the rest of its line" {
     "unplugged S/1",
     "group Tip S1",
     "polarity contact-minus-average",
+    "decimals 6",
     "plug S/1 bank=A socket=2",
     "aux ECG bank=A socket=8",
     "dead A 5 7..8",

@@ -1,4 +1,5 @@
 // What a description lists, and how each electrode's contacts are divided among its cables.
+import ./decimals { Places }
 import ./layout { Count, Layout }
 
 pub data Equipment {
@@ -7,6 +8,7 @@ pub data Equipment {
   faulty: List<Span> = [],
   groups: List<Group> = [],
   polarity: Polarity? = none,
+  decimal_places: Places? = none,
   plugs: Map<Cable, Socket> = Map(),  // Where pin 1 of each fixed cable goes.
   auxes: Map<Socket, Text> = Map(),   // The names of the other signals.
   dead: Set<Socket> = Set(),

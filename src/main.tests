@@ -756,3 +756,57 @@ test "after --freeze, unplugging a cable moves no other" (seed: u64) with scenar
     }
   })
 }
+
+const one_strip = "bank A sockets=5\nstrip S contacts=4\n"
+
+fn first_recipe(table: Str) -> Text { files_in("maps")["weights-{table}.csv"].lines()[1] }
+
+test "a decimals line divides the weights, and either form replaces the other" with scenarios {
+  chart = """
+    Bank  Sockets  Channels  Cable    Contacts  Notes
+    A     1..4     1..4      S/1      S1..4
+    A     5        5         (empty)
+
+    """
+  chart_with_aux = """
+    Bank  Sockets  Channels  Cable  Contacts  Notes
+    A     1..4     1..4      S/1    S1..4     faulty: S2 S3
+    A     5        5         (aux)  ECG
+
+    """
+  whole = "{one_strip}polarity contact-minus-average\n"
+  with_description("{whole}decimals 4\n", () => {
+    expect run_command("in --out maps") == CommandResult { stdout: chart }
+    expect first_recipe("common-average") == "S1-avg(all),1,0.7500,-0.2500,-0.2500,-0.2500,0"
+    expect first_recipe("bipolar") == "S1-S2,1,1.0000,-1.0000,0,0,0"
+
+    write_file("in", whole)
+    expect run_command("in --out maps --replace") == CommandResult { stdout: chart }
+    expect first_recipe("common-average") == "S1-avg(all),4,3,-1,-1,-1,0"
+
+    write_file(
+      "in",
+      "decimals 9  # already divided\n{one_strip}faulty S2..3\naux ECG bank=A socket=5\n",
+    )
+    expect run_command("in --out maps --replace") == CommandResult { stdout: chart_with_aux }
+    expect first_recipe("common-average") == "avg(all)-S1,1,-0.500000000,0,0,0.500000000,0"
+  })
+}
+
+test "--freeze prints only plug lines when there's a decimals line" with scenarios {
+  with_description("{one_strip}decimals 6\n", () => {
+    expect run_command("in --freeze") == CommandResult { stdout: "\nplug S/1 bank=A socket=1\n" }
+  })
+}
+
+test "a wrong or second decimals line is a mistake on its line" with scenarios {
+  wrong = "decimals takes one whole number, from 4 to 9"
+  (text, message) = each(
+    ("{one_strip}decimals 3\n", "in:3: {wrong}"),
+    ("decimals 10\n{one_strip}", "in:1: {wrong}"),
+    ("{one_strip}decimals\n", "in:3: {wrong}"),
+    ("decimals 6\n{one_strip}decimals 6\n", "in:4: there's already a decimals line"),
+  )
+
+  with_description(text, () => { expect run_command("in") == refusal(1, message) })
+}

@@ -1,4 +1,5 @@
 // The recipes that subtract some channels from others, and their weights.
+import ./decimals { Places }
 import ./equipment { Contact, Group, Neighbors, Polarity }
 import ./wiring { Wiring }
 
@@ -16,7 +17,7 @@ spec fn is_sound_side(side: [Size], wired: Wiring) -> Bool {
   side.size > 0 and every index in side { index < wired.channels.size and wired.is_good(index) }
 }
 
-// Weights are whole numbers over this divisor, since thirds in decimals wouldn't add up to zero.
+// The true weights are whole numbers over this divisor.
 pub fn Recipe.divisor(self) -> Int { @plus.size * @minus.size }
 
 // One weight for each of the amplifier's channels.
@@ -47,6 +48,13 @@ pub fn Recipe.weights(self, wired: Wiring) -> List<Int> {
   add_weight(edit weights, @plus, @minus.size)
   add_weight(edit weights, @minus, -@plus.size)
   weights
+}
+
+// The weights already divided, in units of their last decimal place.
+pub fn Recipe.decimal_weights(self, wired: Wiring, places: Places) -> List<Int> {
+  proved require @is_sound(wired)
+
+  decimals.divide(@weights(wired), @divisor(), places)
 }
 
 fn add_weight(edit weights: List<Int>, side: [Size], weight: Int) {

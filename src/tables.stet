@@ -1,5 +1,6 @@
 // The CSV tables that analysis software reads.
 import csv
+import ./decimals
 import ./equipment { Contact }
 import ./montage { Recipe }
 import ./wiring { Wiring }
@@ -106,8 +107,16 @@ pub fn write_weights<E>(wired: Wiring, recipes: [Recipe], add: fn([u8]) fails E)
   add(out.take_text())
   for recipe in recipes {
     out.write_cell(recipe.name)
-    out.write_cell("{recipe.divisor()}")
-    for weight in recipe.weights(wired) { out.write_cell("{weight}") }
+    if wired.equipment.decimal_places is some(places) {
+      out.write_cell("1")
+      for units in recipe.decimal_weights(wired, places) {
+        out.write_cell(decimals.text(units, places))
+      }
+    } else {
+      out.write_cell("{recipe.divisor()}")
+      for weight in recipe.weights(wired) { out.write_cell("{weight}") }
+    }
+
     add(out.take_text())
   }
 }
