@@ -810,3 +810,19 @@ test "a wrong or second decimals line is a mistake on its line" with scenarios {
 
   with_description(text, () => { expect run_command("in") == refusal(1, message) })
 }
+
+test "a decimals line changes nothing but the weight tables" (seed: u64) with scenarios {
+  drawn = model.random_ward(seed)
+  with_description(drawn.text, () => {
+    commands = ["in", "in --freeze", "in --out maps --replace"]
+    outcomes = commands.map(command => run_command(command))
+    earlier = files_in("maps")
+    write_file("in", drawn.text_with_decimals(seed).0)
+    expect commands.map(command => run_command(command)) == outcomes
+    later = files_in("maps")
+    expect later.size == if drawn.can_fit() { 9 } else { 0 }
+    for name, text in later {
+      if not name.starts_with("weights-") { expect text == earlier[name] }
+    }
+  })
+}

@@ -44,6 +44,32 @@ pub fn random_ward(seed: u64) -> Ward {
   if each(false, true) { reserved_ward(seed) } else { plain_ward(seed) }
 }
 
+// The description with a decimals line added anywhere, and the places that it asks for.
+pub fn Ward.text_with_decimals(self, seed: u64) -> (Text, Int) {
+  var rng = random.new(seed), lines = @text.lines().map(line => "{line}\n")
+  places = 4 + rng.below(6)
+  lines.insert(rng.below(lines.size + 1), "decimals {places}\n")
+  (lines.join(""), places)
+}
+
+// The cells that are less than one in the last place from weight / divisor, by long division.
+pub fn decimal_cells(weight: Int, divisor: Int, places: Int) -> List<Text> {
+  if weight == 0 { return ["0"] }
+  var digits = weight.abs() / divisor, remainder = weight.abs() % divisor
+  for _ in 0..places {
+    digits = digits * 10 + remainder * 10 / divisor
+    remainder = remainder * 10 % divisor
+  }
+
+  List.filled_by(if remainder == 0 { 1 } else { 2 }, more => {
+    var cell = "{digits + more}".pad_start(places + 1, '0')
+    cell.insert(1, ".")
+    if weight < 0 { "-{cell}" } else { cell }
+  })
+}
+
+expect decimal_cells(-2, 3, 4) == ["-0.6666", "-0.6667"] and decimal_cells(1, 16, 5) == ["0.06250"]
+
 fn ward_without_banks(edit rng: random.Rng) -> Ward {
   var ward = Ward {}
   for name in ["G", "GG", "H'"][..1 + rng.below(3)] { ward.add_electrode(name, edit rng) }

@@ -158,6 +158,27 @@ test "the weight tables agree with the model" (seed: u64) {
     == model_averages(ward, ward.groups)
 }
 
+// The test above holds the whole numbers to the model.
+test "each row in decimals is the whole numbers' row divided, and adds up to zero" (seed: u64) {
+  Trial { ward, wired, .. } = trial(seed) else return
+  (text, places) = ward.text_with_decimals(seed)
+  divided = wiring.connect(description.parse(text))
+  for table in ["bipolar", "common-average", "electrode-average", "group-average"] {
+    whole = csv.rows(contents(wired, "weights-{table}.csv"), ',')
+    rows = contents(divided, "weights-{table}.csv").lines().map(line => line.split(',').list())
+    expect rows.size == whole.size and rows[0].join(",") == whole[0].join(",")
+    for index in 1..rows.size {
+      (row, exact) = (rows[index], whole[index])
+      expect row.size == exact.size and row[0] == exact[0] and row[1] == "1"
+      for at in 2..row.size {
+        expect model.decimal_cells(number(exact[at]), number(exact[1]), places).has(row[at])
+      }
+
+      expect row[2..].sum(cell => number(cell.replace(".", ""))) == 0
+    }
+  }
+}
+
 // Empty if the contact has no channel.
 fn channel_of(disc: Disc, seats: [Seat]) -> Text {
   if seats.first_where(each => each.disc == disc) is some(seat) { "{seat.channel}" } else { "" }
