@@ -53,6 +53,22 @@ pub fn Recipe.weights(self, wired: Wiring) -> List<Int> {
 // The weights already divided, in units of their last decimal place.
 pub fn Recipe.decimal_weights(self, wired: Wiring, places: Places) -> List<Int> {
   proved require @is_sound(wired)
+  claim result.size == wired.channels.size
+  claim every index, units in result {
+    decimals.is_close(units, @weights(wired)[index], @divisor(), places)
+  }
+
+  claim result.sum() == 0
+
+  // Rounding gives no weight to a channel that has none, such as a faulty contact's.
+  claim every index, weight in @weights(wired) {
+    if weight == 0 { result[index] == 0 }
+  }
+
+  // Nor does it drop a contact or change its sign, even in the largest average.
+  claim if @divisor() <= 8192 {
+    every index, weight in @weights(wired) { result[index].sign() == weight.sign() }
+  }
 
   decimals.divide(@weights(wired), @divisor(), places)
 }
