@@ -290,6 +290,8 @@ pub fn Equipment.neighbors(self) -> List<Neighbors> {
     }
 
     invariant every pair in pairs { pair.low.electrode < index }
+
+    // This electrode's pairs can't repeat an earlier electrode's.
     invariant every i in 0..pairs.size, j in 0..i { pairs[i] != pairs[j] }
 
     numbers = electrode.layout.neighbor_pairs()

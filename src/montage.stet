@@ -104,6 +104,8 @@ pub fn bipolar(wired: Wiring) -> List<Recipe> {
   claim every pair: Neighbors { result.count(recipe => recipe.contacts(wired) == pair) <= 1 }
 
   pairs = wired.equipment.neighbors()
+
+  // The neighbors have no repeats, and the filter adds none.
   prove every pair: Neighbors { pairs.count_of(pair) <= 1 }
   recipes = pairs.filter_map(pair => compare(wired, pair))
   prove every pair: Neighbors {
