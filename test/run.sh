@@ -7,11 +7,12 @@ example="$(dirname "$0")/../examples/ward.txt"
 same() { [ "$1" = "$2" ] || { echo "expected '$2', but got '$1'"; exit 1; }; }
 
 # Checks that a weight table has this many recipes, that each adds up to zero, and that only good
-# channels have weight.
+# channels have weight. Decimals are added without their points, so that the sum is exact.
 check_weights() {
   same "$(awk -F, '
     NR == FNR { status[$1] = $3; next }
     FNR > 1 {
+      gsub(/[.]/, "")
       sum = 0
       for (i = 3; i <= NF; i++) { sum += $i; if ($i != 0 && status[i - 2] != "good") bad++ }
       if (sum != 0) bad++
@@ -49,6 +50,9 @@ same "$(grep -c ',good,' large/channels.csv)" 1008
 same "$(cut -d, -f4,6 large/channels.csv | sed 1d | sort -u | wc -l | tr -d ' ')" 64
 check_weights large bipolar 1600
 check_weights large common-average 1008
+echo 'decimals 9' >> large.txt
+"$PROGRAM" large.txt --out large --replace > /dev/null
+check_weights large common-average 1008
 
 # The most sockets and contacts that a description may have.
 printf 'bank A sockets=8192\ngrid G rows=64 columns=128 first=top-left along=rows\n' > largest.txt
@@ -56,6 +60,13 @@ printf 'bank A sockets=8192\ngrid G rows=64 columns=128 first=top-left along=row
 same "$(grep -c ',good,' largest/channels.csv)" 8192
 same "$(grep -c '^G' largest/weights-bipolar.csv)" 16192
 same "$(grep -c '^avg' largest/weights-common-average.csv)" 8192
+
+# With the fewest decimals, each of those contacts still counts. The first row stands for the rest.
+echo 'decimals 4' >> largest.txt
+"$PROGRAM" largest.txt --out largest --replace > /dev/null
+same "$(grep -c '^avg[^,]*,1,' largest/weights-common-average.csv)" 8192
+same "$(sed -n '2{p;q;}' largest/weights-common-average.csv | cut -d, -f3- | tr , '\n' |
+  LC_ALL=C sort | uniq -c | awk '{ printf "%s*%s ", $1, $2 }')" '1*-0.9999 6383*0.0001 1808*0.0002 '
 rm -r largest
 
 # The README's routine, with as many cables as can fit, and a last line that hasn't ended.
