@@ -24,6 +24,7 @@ or a file that can't be read or saved.
     unplugged PT/2                    # PT's second cable
     group Temporal AT PT G1..8
     polarity contact-minus-average
+    decimals 6
 
     plug G/2 bank=A socket=17
     aux ECG bank=B socket=16
@@ -40,6 +41,7 @@ or a file that can't be read or saved.
 | `unplugged` | Cables that are left out. Their contacts have no channel. |
 | `group` | A name, and then contacts to average together. |
 | `polarity` | The sign of average recipes: `average-minus-contact` (the default), or `contact-minus-average`, **which is what most EEG software expects**. |
+| `decimals` | Writes the four weight tables already divided, with this many digits after the point, from 4 to 9. It may come anywhere, but only once. |
 | `plug` | Fixes a cable with pin 1 in that socket, and its other pins, even spare ones, following in that bank. If the cable is also `unplugged`, its sockets are *held*: they stay empty, and nothing else may use them. |
 | `aux` | Gives one socket to another signal. Its channel has that label, and no weight. The name can't match, in any case, another aux, a contact's label, `recipe` or `divisor`. |
 | `dead` | A bank, and then its broken sockets. They keep their channel numbers. Only a `plug` line can put a pin in one, and a contact that's plugged in there is faulty. |
@@ -84,12 +86,22 @@ remove the last one, which may be cut short, before you run it again.
 | weights-group-average.csv | Each contact of a named group against that group's average. |
 | electrodes.svg, banks.svg | Labeled diagrams of the electrodes and the sockets. |
 
-A weight table has a row for each recipe, and a column for each amplifier channel. Weights are whole
-numbers, so that they add up to exactly zero. **Divide each row by its `divisor`.** This row means
-S1 − (S1 + S2 + S3) / 3:
+A weight table has a row for each recipe, and a column for each amplifier channel. Each row's
+weights add up to exactly zero. **With no `decimals` line, they're whole numbers, and you have to
+divide each row by its `divisor`.** This row means S1 − (S1 + S2 + S3) / 3:
 
     recipe,divisor,S1,S2,S3,unused.4
     S1-avg(S),3,2,-1,-1,0
+
+With a `decimals` line, every divisor is `1`, so a table can be used as it stands. A zero weight is
+still `0`, and every other has one digit before the point. With `decimals 4`, that row is:
+
+    S1-avg(S),1,0.6667,-0.3334,-0.3333,0
+
+Each weight differs from the true one by less than one in its last place. It isn't always the
+nearest, and equal weights may be written differently, because the row still has to add up to exactly
+zero. Otherwise, some of a signal that all the contacts share would be left in the result. The line
+changes no other file, and `--replace` replaces either form of table with the other.
 
 ## The output folder
 
@@ -128,6 +140,9 @@ files, and then gives the drafts their names.
   are fewer than two. The common group is all the contacts, and an electrode's is its own.
 - In every montage, only connected contacts that aren't faulty get weight, and each recipe's weights
   add up to exactly zero. No held, aux or dead channel gets any.
+- Rounded for `decimals`, each recipe's weights still add up to exactly zero, each is less than one
+  in its last place from the true one, and a zero stays zero. In a pair, or an average of up to 8,192
+  contacts, no other weight becomes zero or changes its sign.
 - Saving removes only names that begin with `.chanmap-draft-` and, if it's asked to replace, the
   nine files' names. It changes nothing in the folder until a check of what's there has passed. It
   has no call that overwrites a file. Passing `--replace` on to it, what the check refuses, that
@@ -155,6 +170,8 @@ tight banks, mixed cable sizes, ranges, several groups and both polarities, and 
   is also compared with trying every arrangement, and given larger cases that are known to fit.
 - Writing the files: the CSV, the recipes' names, which averages go in which table, the plug chart,
   the neighbor table, and the labels, lines and colors of both diagrams.
+- Writing the rounded weights' digits, and that adding a `decimals` line anywhere changes nothing
+  else: what's accepted, the chart, the other files, the warnings or what `--freeze` prints.
 - The warnings about averages.
 - That appending what `--freeze` prints changes no byte of the chart or files.
 
@@ -169,7 +186,8 @@ tight banks, mixed cable sizes, ranges, several groups and both polarities, and 
 them by name. A file that someone saves over one of them between those two steps is removed too.
 
 A thousand channels take about a tenth of a second. Weight tables grow with the square of the
-channels, so 8,192 take about 5 seconds and 500 MB of disk. With `--replace`, the disk needs room for
-both the old files and the new. Fitting can take much longer if a dozen or more banks of mixed sizes
-must be filled almost exactly: one case with 16 banks and ten sizes of cable takes 11 seconds. For
-fitting, each stretch of free sockets counts as a bank.
+channels, so 8,192 take about 5 seconds and 500 MB of disk, or with `decimals 9`, 9 seconds and
+1.9 GB. With `--replace`, the disk needs room for both the old files and the new. Fitting can take
+much longer if a dozen or more banks of mixed sizes must be filled almost exactly: one case with 16
+banks and ten sizes of cable takes 11 seconds. For fitting, each stretch of free sockets counts as a
+bank.
