@@ -140,32 +140,36 @@ files, and then gives the drafts their names.
   are fewer than two. The common group is all the contacts, and an electrode's is its own.
 - In every montage, only connected contacts that aren't faulty get weight, and each recipe's weights
   add up to exactly zero. No held, aux or dead channel gets any.
-- Rounded for `decimals`, each recipe's weights still add up to exactly zero, each is less than one
-  in its last place from the true one, and a zero stays zero. In a pair, or an average of up to 8,192
-  contacts, no other weight becomes zero or changes its sign.
-- Saving removes only names that begin with `.chanmap-draft-` and, if it's asked to replace, the
-  nine files' names. It changes nothing in the folder until a check of what's there has passed. It
-  has no call that overwrites a file. Passing `--replace` on to it, what the check refuses, that
-  it's made again before the old files go, and owners and permissions are only tested.
-- No draft gets a real name if a write or a removal has failed, or hasn't yet been followed by a
-  sync, and nothing is written once one has. That the right files are written, removed and synced is
-  only tested.
+- With `decimals`, each recipe's rounded weights still add up to exactly zero. Each differs from the
+  true one by less than one in its last place. A zero stays zero, and no other weight becomes zero or
+  changes its sign.
+- Saving never writes over a file. It removes only names that begin with `.chanmap-draft-` and, if
+  it's told to replace, the nine files' names. That only `--replace` tells it to is only tested.
+- Saving changes nothing in the folder until it has checked what's there. What that check refuses,
+  and that it's repeated before the old files go, are only tested.
+- No draft gets its real name if a write or a removal has failed, and nothing is written once one
+  has its name. Before that, every write and removal is followed by a flush to disk. That the right
+  files are written, removed and flushed is only tested.
 
-**Where the proofs stop.** Those about channels and montages start from the equipment as it was read,
-with its contacts placed and dealt to cables. They end at the channels, recipes and weights in memory,
-before any becomes text. All the proofs would also hold if every description were refused, so that
-side is left to tests.
+**Where the proofs stop.** The proofs about channels and recipes take on trust that:
+- the description was read correctly;
+- each contact was given the right row and column, so that no pair wraps around a grid's edge;
+- each cable was given the right contacts and number of pins;
+- the channels and weights are then written correctly into the chart and files.
 
-**Checked on every run:** no stretch of free sockets is given more pins than it has sockets, no pin
-is outside its cable's bank, and no socket is given two pins. The proofs about channels and sockets
-rest on these checks.
+Those steps are only tested. So is accepting a good description, since a program that refused them
+all would meet every proof.
+
+**Checked on every run:** no socket is given two pins, no cable runs outside its bank, and a cable
+with no `plug` line stays within its free sockets. For these three rules, what's proved is that the
+program would stop, before printing or saving anything, rather than break one.
 
 **Only tested,** against a separate model (src/model.tests) on random descriptions. These have
 tight banks, mixed cable sizes, ranges, several groups and both polarities, and half have `plug`,
 `aux` and `dead` lines.
 - Reading the description, including which contacts are faulty, unplugged or in a named group,
   which sockets a line names, and that comments and line ends don't change its meaning.
-- Placing each number by its corner and direction, and which cable it's on.
+- Placing each number by its corner and direction, which cable it's on, and each cable's size.
 - That a fit is found whenever there is one, and that cables stay in order when they can. The search
   is also compared with trying every arrangement, and given larger cases that are known to fit.
 - Writing the files: the CSV, the recipes' names, which averages go in which table, the plug chart,
