@@ -59,3 +59,59 @@ Each of these was seen, and follows from a rule or a gap that README.md or NOTES
 - **Is `decimals 4` fine enough for a large average?** With 117 contacts, equal weights are written
   as 0.0085 and 0.0086. With 8,192 they're 0.0001 and 0.0002, so some contacts count double. Both
   are within the ticket's bound.
+
+## 2027-01-08, at be83628
+
+A second review of the same code, which looked where the first didn't. It found one bug, which gives
+no wrong answer and loses no data. The two above are still open.
+
+### What was tried
+- Both diagrams were rendered and looked at, with a snaking grid, a reversed strip, spare pins, and
+  faulty, unplugged, held, aux and dead parts. They agreed with the chart, and nothing was cut off.
+  In banks.svg, a label as long as `HIPPOCAMPUS10` touches its socket's edges, but can be read.
+- About 1,500 runs of `--replace` with a system call made to fail, as by a full disk, a refusal or a
+  disk with no locks. None left mixed or half-written files, exit 0 always meant the nine new files,
+  and the next run always mended the folder. Stet's runtime panics, with the old files intact, if
+  every `fcntl` fails, which no user should meet.
+- 30,000 descriptions with typing slips, odd characters, or moved or repeated lines. None panicked,
+  and none had a mistake before the line that was reported.
+- About 150,000 amplifiers of 256 to 1,024 sockets, most with dead sockets, for the time that fitting
+  takes. None of 768 sockets or fewer took 2 seconds.
+- Closed or full output streams, output sent into the folder, paths that aren't UTF-8 or go through
+  links, one output folder inside another, and 4,096 aux lines with 512 groups.
+
+### Bugs
+**1. With a few dead sockets, fitting can take minutes and gigabytes, even with sockets to spare.**
+
+    {
+      for b in $(seq 32); do echo "bank B$b sockets=32"; done
+      for d in 4:23 6:1 7:16 15:19 20:4 29:26 30:13 32:28; do echo "dead B${d%:*} ${d#*:}"; done
+      for c in 32:4 35:5 42:6 48:8 70:10 72:12 112:14 120:15 112:16 162:18 200:20; do
+        echo "strip S${c#*:}_ contacts=${c%:*} cables=${c#*:}"
+      done
+    } > tmp/dead.txt
+    tmp/main tmp/dead.txt
+
+It should print a chart within seconds. The cables need 1,005 of the 1,016 free sockets. A short
+script found a fit in under a second, and the program accepted it as `plug` lines. Left to find one
+itself, the program took about two minutes and 2.7 GB of memory. A case with 16 dead sockets and 24
+to spare took as long, and 3.5 GB. One with 4 dead sockets took 51 seconds to be refused.
+
+This is akin to the first review's bug 1, but the amplifier is half the size and isn't exactly full,
+so try any cure on both. README.md warns of the time, but not of the memory. Of about 14,500 nearly
+full cases with 1,024 sockets, 4 to 40 of them dead, 46 took over 5 seconds and 16 over 30. All 46
+had 32 banks.
+
+Not counted, since no real user would have it: with an electrode name of 2,100 letters, `--replace`
+refuses the program's own plug-chart.txt.
+
+### For the owner to decide
+Each of these was seen, and follows from a rule that README.md or NOTES.md states.
+- **Should `--replace` warn when contacts change channels?** Save `bank A sockets=16` with strips S
+  and T of 4 contacts, forget `--freeze`, add `dead A 2`, and replace. All eight contacts move up two
+  channels, and S2 isn't faulty. If the real cables stay put, the recipe `S1-S2` now computes S3 − S4.
+  The new chart shows the new sockets, but there's no warning, and the old chart is gone.
+- **Should `--replace` respect a file's own permissions?** Files protected by `chmod 400` were
+  replaced with no warning, and came back readable by everyone, as 644.
+- **Should a working contact that's in no bipolar recipe get a warning?** A strip S of 5 with
+  `faulty S2 S4` gives a bipolar table with no rows, and no warning, as a missing average would get.
