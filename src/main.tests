@@ -187,6 +187,24 @@ test "a file that no run wrote is kept, whichever of a run's names it has" with 
   })
 }
 
+// Checks that a run refuses `maps` for holding this file, and changes nothing, even with --replace.
+fn expect_kept(name: Str) {
+  earlier = files_in("maps")
+  for option in ["", "--replace"] {
+    expect run_command("in --out maps {option}")
+      == refusal(2, "maps holds {name}; choose a folder that's only for the output")
+    expect files_in("maps") == earlier
+  }
+}
+
+test "someone's own drawing isn't taken for an earlier run's diagram" with scenarios {
+  with_description("bank A sockets=4\nstrip S contacts=4\n", () => {
+    sketch = "<svg xmlns='http://www.w3.org/2000/svg'><text>my sketch</text></svg>\n"
+    write_file("maps/electrodes.svg", sketch)
+    expect_kept("electrodes.svg")
+  })
+}
+
 test "the files of any run can be replaced" (seed: u64) with scenarios {
   drawn = model.random_ward(seed)
   if not drawn.can_fit() { return }
