@@ -205,6 +205,59 @@ test "someone's own drawing isn't taken for an earlier run's diagram" with scena
   })
 }
 
+// How diagrams have always begun. It's written out here, since saved ones have to go on counting.
+fn diagram_start(title: Str, size: Str) -> Text {
+  """
+    <svg xmlns='http://www.w3.org/2000/svg' width='{size}' height='{size}' viewBox='0 0 {size} {size}' font-family='Helvetica, Arial, sans-serif'>
+    <title>{title}</title>
+
+    """
+}
+
+const diagram_titles: List<(Text, Text)> = [
+  ("electrodes.svg", "Electrodes"),
+  ("banks.svg", "Amplifier banks"),
+]
+
+test "a diagram with the program's first two lines is replaced, whatever its sizes" with scenarios {
+  (name, title) = each(diagram_titles)
+  start = each(
+    diagram_start(title, "8"),
+    diagram_start(title, "524344"),
+    diagram_start(title, "992").replace("width='992'", "width='1200'"),
+  )
+
+  with_description(ward, () => {
+    write_file("maps/{name}", "{start}<text>my note</text></svg>\n")
+    expect run_command("in --out maps").stderr.contains("use --replace")
+    expect run_command("in --out maps --replace").exit_code == 0
+    expect files_in("maps") == files_of("in")
+  })
+}
+
+test "a diagram is kept if its first two lines differ anywhere but in a size" with scenarios {
+  (name, title) = each(diagram_titles)
+  start = diagram_start(title, "8")
+  (removed, added) = each((1, ""), (1, "X"), (1, "7"), (0, " "))
+  with_description(ward, () => {
+    for at, byte in start.bytes {
+      if byte == '8' and added == "7" { continue }
+      edited = start.first_bytes(at) + added + start.last_bytes(start.size - at - removed)
+      write_file("maps/{name}", "{edited}</svg>\n")
+      expect_kept(name)
+    }
+  })
+}
+
+test "a diagram that was copied to the other one's name is kept" with scenarios {
+  (from, to) = each(("banks.svg", "electrodes.svg"), ("electrodes.svg", "banks.svg"))
+  with_description(ward, () => {
+    prepare(:earlier_run)
+    write_file("maps/{to}", files_in("maps")[from])
+    expect_kept(to)
+  })
+}
+
 test "the files of any run can be replaced" (seed: u64) with scenarios {
   drawn = model.random_ward(seed)
   if not drawn.can_fit() { return }
