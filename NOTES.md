@@ -19,6 +19,8 @@
 12. Appending what `--freeze` prints changes no byte of the chart or files.
 13. A weight that's written in decimals differs from the true one by less than one in its last place.
 14. A valid `decimals` line never gets a description refused, and changes only the weight tables.
+15. `--replace` takes every file that the program wrote, and never removes a diagram that begins
+    differently.
 
 ## Other rules
 
@@ -63,9 +65,10 @@
 - A cable's size is at most 2,147,483,647, which is only so that the arithmetic can't overflow.
 - `--out` takes a new or empty folder whose parent exists, and not a link. `.` and `LINK/.` name the
   folder itself. With `--replace`, it also takes a folder that has only this program's files in it,
-  and not the description. It knows them by their names and how they begin, so one that was edited
-  below its header is still replaced. It looks before it writes the files, and again before it puts
-  them in place.
+  and not the description. It looks before it writes the files, and again before it puts them in
+  place.
+- A diagram's sizes may be any whole numbers, and it's still the program's. Any other change to its
+  first two lines, even to their spaces or line ends, makes it mine.
 - A plain file that's named exactly as a draft is the program's, whatever it holds. A folder with
   only drafts counts as empty.
 - A first run that fails while it writes leaves the folder that it made.

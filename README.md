@@ -110,6 +110,11 @@ The folder has to be new or empty, or with `--replace`, hold only an earlier run
 get the group and permissions of any new file there. A file or folder of another name is never
 removed or changed. If one arrives during a run, the run either finishes or refuses.
 
+The program knows its files by their names and how they begin. **One that begins as the program's
+does is replaced, even if it was edited or made read-only.** The chart and the tables are known by
+their first headings. A diagram counts only if its first two lines are those that the program writes
+under that name, apart from the sizes. Any other file gets the folder refused.
+
 A run writes its nine files as hidden drafts, `.chanmap-draft-NUMBER-NAME`, then removes the old
 files, and then gives the drafts their names.
 - A run that's refused before it starts writing changes nothing.

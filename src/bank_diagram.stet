@@ -4,6 +4,8 @@ import ./drawing { Panel, faulty_red, ink, muted }
 import ./equipment { Equipment, Role }
 import ./wiring { Block, Channel, Wiring }
 
+pub const title = "Amplifier banks"
+
 const sockets_per_row = 16
 const row_height = 70  // This includes the space above a row, where cables are named.
 const socket_height = 48
@@ -75,7 +77,7 @@ pub fn svg(wired: Wiring) -> Text {
     if look.key is some(line) { key.push_unique(line) }
   }
 
-  drawing.page("Amplifier banks", panels, key.map(line => line[..]))
+  drawing.page(title, panels, key.map(line => line[..]))
 }
 
 // All sockets are as wide as the longest label needs.

@@ -86,3 +86,29 @@ pub fn page(title: Str, panels: [Panel], key: [Str]) -> Text {
     """
   svg.xml()
 }
+
+const digits = ascii_set("0123456789")
+
+// Whether a file begins with the two lines that `page` writes for this title, at any size.
+pub fn is_page(start: [u8], title: Str) -> Bool {
+  // Each # stands for a size. If `page` changes, diagrams that were saved before still have to
+  // count.
+  pattern = """
+    <svg xmlns='http://www.w3.org/2000/svg' width='#' height='#' viewBox='0 0 # #' font-family='Helvetica, Arial, sans-serif'>
+    <title>{title}</title>
+
+    """
+  var at = 0
+  for wanted in pattern.bytes {
+    if wanted == '#' {
+      end = start.skip(at, digits)
+      if end == at { return false }
+      at = end
+    } else {
+      if start.get(at) != wanted { return false }
+      at += 1
+    }
+  }
+
+  true
+}

@@ -7,6 +7,8 @@ import ./montage
 import ./plug_chart
 import ./wiring { Block, Wiring }
 
+pub const title = "Electrodes"
+
 const pitch = 64
 const radius = 24
 const line_height = 18
@@ -14,7 +16,7 @@ const line_height = 18
 pub fn svg(wired: Wiring) -> Text {
   blocks = wired.blocks()
   panels = List.filled_by(wired.equipment.electrodes.size, index => panel(wired, blocks, index))
-  drawing.page("Electrodes", panels, [
+  drawing.page(title, panels, [
     "Each contact shows its number and channel, in the color of its cable. A line joins neighbors that are compared.",
     "Solid red: faulty, and given no weight. Dashed: unplugged.",
   ])

@@ -4,23 +4,27 @@
 import file_details
 import io
 import ./bank_diagram
+import ./drawing
 import ./electrode_diagram
 import ./montage
 import ./plug_chart
 import ./tables
 import ./wiring { Wiring }
 
-// `opening` is how the file always begins, with each run of spaces as one.
-pub table File      | file_name: Str                  | opening: Str {
-  plug_chart        | "plug-chart.txt"                | "Bank Sockets Channels Cable Contacts Notes"
-  channels          | "channels.csv"                  | "channel,label,status,bank,socket,"
-  neighbors         | "neighbors.csv"                 | "first,second,first_channel,"
-  bipolar           | "weights-bipolar.csv"           | "recipe,divisor,"
-  common_average    | "weights-common-average.csv"    | "recipe,divisor,"
-  electrode_average | "weights-electrode-average.csv" | "recipe,divisor,"
-  group_average     | "weights-group-average.csv"     | "recipe,divisor,"
-  electrodes        | "electrodes.svg"                | "<svg xmlns='http://www.w3.org/2000/svg'"
-  banks             | "banks.svg"                     | "<svg xmlns='http://www.w3.org/2000/svg'"
+// How a file always begins: with these words, however they're spaced, or as a diagram of this
+// title.
+pub type Opening = words(Str) | diagram(Str)
+
+pub table File      | file_name: Str                  | opening: Opening {
+  plug_chart        | "plug-chart.txt"                | :words("Bank Sockets Channels Cable Contacts Notes")
+  channels          | "channels.csv"                  | :words("channel,label,status,bank,socket,")
+  neighbors         | "neighbors.csv"                 | :words("first,second,first_channel,")
+  bipolar           | "weights-bipolar.csv"           | :words("recipe,divisor,")
+  common_average    | "weights-common-average.csv"    | :words("recipe,divisor,")
+  electrode_average | "weights-electrode-average.csv" | :words("recipe,divisor,")
+  group_average     | "weights-group-average.csv"     | :words("recipe,divisor,")
+  electrodes        | "electrodes.svg"                | :diagram(electrode_diagram.title)
+  banks             | "banks.svg"                     | :diagram(bank_diagram.title)
 }
 
 // Why the folder that's already there can't be used.
@@ -174,7 +178,10 @@ fn replaceable_files(folder: io.Folder, may_replace: Bool) -> List<File> {
 fn is_ours(folder: io.Folder, file: File) -> Bool {
   var start = List.filled(4096, u8(0))
   size = folder.open(file.file_name).read_at(0, edit start)
-  start[..size].utf8_lossy().words().list().join(" ").starts_with(file.opening)
+  match file.opening {
+    :words(words) => start[..size].utf8_lossy().words().list().join(" ").starts_with(words)
+    :diagram(title) => drawing.is_page(start[..size], title)
+  }
 }
 
 fn write(wired: Wiring, file: File, add: fn([u8]) fails io.Error) {
