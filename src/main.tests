@@ -268,6 +268,19 @@ test "the files of any run can be replaced" (seed: u64) with scenarios {
   })
 }
 
+test "a chart whose aux has a name of 4,200 letters can be replaced" with scenarios {
+  aux = "aux {"E".repeat(4200)} bank=A socket=8"
+  with_description("bank A sockets=8\nstrip S contacts=4\n{aux}\n", () => {
+    expect run_command("in --out maps").exit_code == 0
+    expect run_command("in --out maps --replace").exit_code == 0
+    write_file("in", "bank A sockets=4\nstrip S contacts=4\n")
+    chart =
+      "Bank  Sockets  Channels  Cable  Contacts  Notes\nA     1..4     1..4      S/1    S1..4\n"
+    expect run_command("in --out maps --replace") == CommandResult { stdout: chart }
+    expect files_in("maps") == files_of("in")
+  })
+}
+
 test "two runs at once act as if one ran after the other" with scenarios {
   with_description(ward, () => {
     write_file("other", "{ward}\nunplugged G/1")
