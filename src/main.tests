@@ -281,6 +281,35 @@ test "a chart whose aux has a name of 4,200 letters can be replaced" with scenar
   })
 }
 
+test "a run's files can be replaced, however long any name is" with scenarios {
+  text = """
+    bank BANK sockets=8
+    strip STRIP contacts=4 cables=2
+    faulty STRIP1
+    unplugged STRIP/2
+    plug STRIP/2 bank=BANK socket=5
+    grid GRID rows=1 columns=2 first=top-left along=rows
+    group GROUP STRIP GRID
+    aux AUX bank=BANK socket=8
+    """
+  name = "N".repeat(each(2030, 4090, 70_000))
+  with_description(text.replace(each("BANK", "STRIP", "GRID", "GROUP", "AUX"), name), () => {
+    expect run_command("in --out maps").exit_code == 0
+    write_file("in", ward)
+    expect run_command("in --out maps --replace").exit_code == 0
+    expect files_in("maps") == files_of("in")
+  })
+}
+
+test "a chart is kept if its headings differ, however far apart they are" with scenarios {
+  with_description(ward, () => {
+    gap = " ".repeat(each(2, 70_000))
+    ending = each("", "Note", "No tes", "Remarks")
+    write_file("maps/plug-chart.txt", "Bank  Sockets  Channels  Cable  Contacts{gap}{ending}")
+    expect_kept("plug-chart.txt")
+  })
+}
+
 test "two runs at once act as if one ran after the other" with scenarios {
   with_description(ward, () => {
     write_file("other", "{ward}\nunplugged G/1")
