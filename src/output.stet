@@ -176,12 +176,30 @@ fn replaceable_files(folder: io.Folder, may_replace: Bool) -> List<File> {
 
 // A name isn't enough to go by, since staff may well have a channels.csv of their own.
 fn is_ours(folder: io.Folder, file: File) -> Bool {
-  var start = List.filled(4096, u8(0))
-  size = folder.open(file.file_name).read_at(0, edit start)
+  saved = folder.open(file.file_name)
   match file.opening {
-    :words(words) => start[..size].utf8_lossy().words().list().join(" ").starts_with(words)
-    :diagram(title) => drawing.is_page(start[..size], title)
+    :words(words) => begins_with_words(saved, words)
+    // A diagram's first two lines have no names in them, so they're always short.
+    :diagram(title) => drawing.is_page(saved.reader(max_bytes: 4096).read_all(), title)
   }
+}
+
+// The chart's headings are as far apart as its names are long, so this reads as far as it has to.
+fn begins_with_words(saved: io.File, words: Str) -> Bool {
+  var start = List<u8>(), reader = saved.reader()
+  while reader.next() is some(chunk) {
+    for byte in chunk {
+      if not byte.is_space() {
+        start.push(byte)
+      } else if start.last() is some(last) and last != ' ' {
+        start.push(' ')
+      }
+
+      if start.size == words.size { return start == words.bytes }
+    }
+  }
+
+  false
 }
 
 fn write(wired: Wiring, file: File, add: fn([u8]) fails io.Error) {
