@@ -9,6 +9,8 @@ weight tables, and labeled diagrams, for research recordings.
     tmp/main examples/ward.txt --out tmp/maps --replace
     tmp/main examples/ward.txt --freeze               # prints lines that fix the cables in place
 
+The description may be a pipe, as in bash's `tmp/main <(cat ward.txt; echo decimals 6) --out maps`.
+
 It exits with 1 if the description is wrong or its cables can't fit, and with 2 for a wrong option
 or a file that can't be read or saved.
 

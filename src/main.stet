@@ -13,7 +13,7 @@ import ./plug_chart
 import ./wiring
 
 // Only `output.save` changes any file.
-claim never uses files except [io.read_text, io.is_within, output.save]
+claim never uses files except [io.read_text, io.real_path, io.is_within, output.save]
 
 // Fits electrode cables to amplifier sockets, and prints the plug chart.
 data Options {
@@ -42,10 +42,16 @@ fn read_wiring(file: cli.File) -> wiring.Wiring {
   }
 }
 
+fn holds(folder: Path, file: Path) -> Bool {
+  // A pipe or a deleted file, such as /dev/fd/63 may be, has no path of its own to compare.
+  _ = io.real_path(file) catch io.Error { reason: :missing, .. } { return false }
+  io.is_within(file, folder)
+}
+
 fn save(wired: wiring.Wiring, folder: cli.File, options: Options) {
   name = folder.text()
   {
-    if io.is_within(options.description.path(), folder.path()) {
+    if holds(folder.path(), options.description.path()) {
       fail output.Occupied.has_other_file("the description")
     }
 
