@@ -746,6 +746,23 @@ test "an electrode whose contact has an earlier aux's name is the mistake" with 
   })
 }
 
+test "a group whose name was forgotten is a mistake on its line" with scenarios {
+  with_description("bank A sockets=4\nstrip S contacts=4\ngroup S1 S2 S3\n", () => {
+    expect run_command("in") == refusal(
+      1,
+      "in:3: S1 is a contact, but a group needs a name of its own before its contacts",
+    )
+  })
+}
+
+test "an electrode whose contact has an earlier group's name is the mistake" with scenarios {
+  start = "bank A sockets=4\nstrip S contacts=4\ngroup t2 S1..3\n"
+  with_description("{start}strip T contacts=2\nunplugged T/1\n", () => {
+    expect run_command("in")
+      == refusal(1, "in:4: one of T's contacts would have the name of group t2")
+  })
+}
+
 test "the chart has separate rows for held, dead and other empty sockets" with scenarios {
   text = """
     bank A sockets=20
