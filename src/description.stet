@@ -20,12 +20,19 @@ spec fn contacts_in(electrodes: [Electrode]) -> Int {
   electrodes.sum(electrode => electrode.layout.rows * electrode.layout.columns)
 }
 
+spec fn no_group_has_a_label(listed: Equipment) -> Bool {
+  every group in listed.groups, electrode in listed.electrodes {
+    not electrode.has_label(group.name)
+  }
+}
+
 pub fn parse(text: Str) -> Equipment {
   // Nothing that's accepted is too large to work with.
   claim if succeeds { result.banks.sum(bank => bank.sockets) <= 8192 }
   claim if succeeds { contacts_in(result.electrodes) <= 8192 }
 
   claim if succeeds { equipment.are_apart(result.plugs, result.auxes) }
+  claim if succeeds { no_group_has_a_label(result) }
 
   var listed = Equipment {}
   for index, line in with_plain_line_ends(text.trim_prefix("\u{feff}")).lines() {

@@ -377,6 +377,30 @@ test "an aux may have a name that's only like a contact's label" {
   expect complaints("strip T contacts=12", "aux {name} bank=A socket=1") == ("none", "none")
 }
 
+test "a group is refused exactly if its name is a contact's label, in any case" (seed: u64) {
+  ward = model.random_ward(seed)
+  for electrode in ward.electrodes {
+    labels = ward.discs.filter(disc => disc.electrode == electrode).map(disc => copy disc.label)
+    listed_at = ward.text.lines().find_where(line => line.words().get(1) == electrode)
+      else panic("the electrode isn't listed")
+    for ending in ["0", "1", "01", "1a", "{labels.size}", "{labels.size + 1}"] {
+      label = "{electrode}{ending}"
+      for name in [label, label.lower_ascii()] {
+        group = "strip Z contacts=2\ngroup {name} Z\n"
+        is_taken = labels.has(label)
+        expect mistaken_line(ward.text + group)
+          == if is_taken { ward.text.lines().size + 2 } else { none }
+        expect mistaken_line(group + ward.text) == if is_taken { listed_at + 3 } else { none }
+      }
+    }
+  }
+}
+
+fn mistaken_line(text: Str) -> Int? {
+  _ = parse(text) catch mistake { return mistake.line else panic("the mistake has no line") }
+  none
+}
+
 test "an aux can't share a socket with another, or with a fixed cable" {
   socket = each(1..=8)
   aux = "aux ECG bank=A socket={socket}"
