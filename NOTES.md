@@ -21,6 +21,7 @@
 14. A valid `decimals` line never gets a description refused, and changes only the weight tables.
 15. `--replace` takes every file that the program wrote, and never removes a diagram that begins
     differently.
+16. No group has a contact's label as its name.
 
 ## Other rules
 

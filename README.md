@@ -41,7 +41,7 @@ or a file that can't be read or saved.
 | `cables=` | The pins on each cable: one size for all, as in `16`, or a list, as in `10,10,12`. By default there's one cable. |
 | `faulty` | Contacts that keep their channels but get no weight. `G5` is one, `G5..8` a range and `G` the whole electrode. |
 | `unplugged` | Cables that are left out. Their contacts have no channel. |
-| `group` | A name, and then contacts to average together. |
+| `group` | A name, and then contacts to average together. The name can't match, in any case, a contact's label, even an unplugged one's. With a strip S of four, `S5` and `S01` are still good names. |
 | `polarity` | The sign of average recipes: `average-minus-contact` (the default), or `contact-minus-average`, **which is what most EEG software expects**. |
 | `decimals` | Writes the four weight tables already divided, with this many digits after the point, from 4 to 9. It may come anywhere, but only once. |
 | `plug` | Fixes a cable with pin 1 in that socket, and its other pins, even spare ones, following in that bank. If the cable is also `unplugged`, its sockets are *held*: they stay empty, and nothing else may use them. |

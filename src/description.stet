@@ -74,6 +74,8 @@ fn add_statement(edit listed: Equipment, keyword: Str, words: [Str]) {
     equipment.are_apart(listed.plugs, listed.auxes)
   }
 
+  claim if succeeds and no_group_has_a_label(old listed) { no_group_has_a_label(listed) }
+
   match keyword {
     "bank" => add_bank(edit listed, words)
     "strip" => add_strip(edit listed, words)
@@ -158,6 +160,12 @@ fn add_electrode(edit listed: Equipment, name: Str, kind: Kind, sheet: Layout, s
     }
   }
 
+  for group in listed.groups {
+    if added.has_label(group.name) {
+      fail problem("one of {name}'s contacts would have the name of group {group.name}")
+    }
+  }
+
   listed.electrodes.push(added)
 }
 
@@ -233,6 +241,10 @@ fn check_unused(listed: Equipment, name: Str) {
 fn add_group(edit listed: Equipment, words: [Str]) {
   name = read_name(words)
   check_unused(listed, name)
+  if listed.electrodes.any(electrode => electrode.has_label(name)) {
+    fail problem("{name} is a contact, but a group needs a name of its own before its contacts")
+  }
+
   spans = read_spans(listed, words[1..])
   listed.groups.push(Group { name, spans })
 }
