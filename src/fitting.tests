@@ -99,3 +99,36 @@ test "many stretches of different sizes are settled without trying everything" {
   expect choose_banks(cables, stretches, :smallest_bank) is none
   expect_fit(cables[1..], stretches, :smallest_bank)
 }
+
+const usual_cables: List<Count> = [4, 5, 6, 8, 10, 12, 14, 15, 16, 18, 20]
+
+// Cables that nearly fill 5 to 12 banks of 32, some of which a dead socket has cut in two.
+fn crowded_amplifier(edit rng: random.Rng) -> (List<Count>, List<Count>) {
+  var cables = List<Count>(), banks = List<Count>()
+  for _ in 0..5 + rng.below(8) {
+    cut = 1 + rng.below(30)
+    banks.append(if rng.below(4) == 0 { [cut, 31 - cut] } else { [32] })
+  }
+
+  var room = banks.sum() - rng.below(8)
+  while rng.choice(usual_cables.filter(size => size <= room)) is some(pins) {
+    cables.push(pins)
+    room -= pins
+  }
+
+  (cables, banks)
+}
+
+// Cables are already plugged in as earlier versions chose, so these numbers must never change.
+test "the search chooses the arrangements that it always has" {
+  (order, recorded) = each((Order.largest_cable, 702_872_643), (Order.smallest_bank, 789_490_298))
+  var rng = random.new(3), fits = 0, checksum = 0
+  for _ in 0..500 {
+    (cables, banks) = crowded_amplifier(edit rng)
+    chosen = rearrange(cables, banks, order) else continue
+    fits += 1
+    for bank in chosen { checksum = (checksum * 31 + bank) % 1_000_000_007 }
+  }
+
+  expect fits == 345 and checksum == recorded
+}

@@ -34,3 +34,33 @@ diff "$charts/exactly-full.txt" chart
 fit 32 32 '2:23 6:25 11:21 15:13 18:6 20:31 21:30 30:3' \
   '16:4 25:5 90:6 40:8 40:10 48:12 210:14 60:15 64:16 72:18 340:20'
 was_refused || wrong 'a refusal'
+
+# A thousand like those, with up to 16 dead sockets and 27 to spare. The generator is written out so
+# that every awk draws the same ones.
+awk '
+  function below(n) { seed = seed * 16807 % 2147483647; return seed % n }
+  BEGIN {
+    seed = 1
+    split("4 5 6 8 10 12 14 15 16 18 20 32", sizes)
+    for (trial = 0; trial < 1000; trial++) {
+      sockets = 32 * (1 + below(2))
+      dead = below(17)
+      printf "%d|", sockets
+      for (i = 0; i < dead; i++) { bank = 1 + below(32); printf "%d:%d ", bank, 1 + below(sockets) }
+      printf "|"
+      for (i = 1; i <= 12; i++) contacts[i] = 0
+      for (room = 32 * sockets - dead - below(25); room >= 4;) {
+        i = 1 + below(sockets == 32 ? 11 : 12)
+        if (sizes[i] <= room) { contacts[i] += sizes[i]; room -= sizes[i] }
+      }
+      for (i = 1; i <= 12; i++) if (contacts[i] > 0) printf "%d:%d ", contacts[i], sizes[i]
+      print ""
+    }
+  }' > drawn
+
+fits=0
+while IFS='|' read -r sockets dead_sockets strips; do
+  fit 32 "$sockets" "$dead_sockets" "$strips"
+  if has_fitted; then fits=$((fits + 1)); else was_refused || wrong 'a chart or a refusal'; fi
+done < drawn
+[ "$fits" = 866 ] || { echo "expected 866 to fit, but $fits did"; exit 1; }
