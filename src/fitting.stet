@@ -1,5 +1,6 @@
 // Chooses a bank for each cable, so that no bank has more pins than sockets.
 import ./layout { Count }
+import ./pricing { Stock }
 
 // What the search settles first. Both orders find a fit if there is one, but not always the same.
 // Going by the smallest bank is much quicker when the banks have many different sizes.
@@ -44,9 +45,6 @@ fn rearrange(cables: [Count], banks: [Count], order: Order) -> List<Size>? {
   chosen
 }
 
-// How many cables, or banks, of one size haven't been used yet.
-data Stock { size: Int, left: Int }
-
 // The largest size comes first.
 fn stock_of(sizes: [Count]) -> List<Stock> {
   sizes.sorted()
@@ -56,7 +54,7 @@ fn stock_of(sizes: [Count]) -> List<Stock> {
 }
 
 // The size of a bank, and how many cables it holds of each number of pins.
-data Load { sockets: Int, cables: Map<Int, Int> }
+data Load { sockets: Int, cables: Map<Count, Int> }
 
 // An exhaustive search, which fills one bank at a time. It only counts cables and banks by size,
 // so it never tries two arrangements that differ by a swap of equals.
@@ -179,7 +177,7 @@ fn Search.is_hopeless(self, largest_cable: Int) -> Bool {
 fn units(stocks: [Stock], unit: Int) -> Int { stocks.sum(stock => stock.size / unit * stock.left) }
 
 // Hands out the load of a bank of this size, starting with the one that has the largest cables.
-fn Search.take_load(edit self, sockets: Int) -> Map<Int, Int> {
+fn Search.take_load(edit self, sockets: Int) -> Map<Count, Int> {
   index = @loads.find_last_where(load => load.sockets == sockets) else return Map()
   @loads.remove(index).cables
 }
