@@ -22,6 +22,7 @@
 15. `--replace` takes every file that the program wrote, and never removes a diagram that begins
     differently.
 16. No group has a contact's label as its name.
+17. A description gets the arrangement that it has always had, since my cables are plugged in that way.
 
 ## Other rules
 

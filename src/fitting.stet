@@ -1,10 +1,21 @@
 // Chooses a bank for each cable, so that no bank has more pins than sockets.
 import ./layout { Count }
 import ./pricing { Stock }
+import ./simplex
 
 // What the search settles first. Both orders find a fit if there is one, but not always the same.
 // Going by the smallest bank is much quicker when the banks have many different sizes.
 pub type Order = largest_cable | smallest_bank
+
+// Most searches end sooner than prices could be worked out, so each gets some steps without them.
+// Prices only cut off what has no fit, and don't change the order of trying, so both kinds of
+// search choose the same fit. The last prices that worked are kept, as they're likely to work
+// again.
+type Pruning = plain(steps_left: Int) | priced(last: List<Int>?)
+
+const plain_steps = 100_000  // These take about a hundredth of a second.
+
+type OutOfSteps {}
 
 // Takes each cable's pins and each bank's sockets, and returns the index of each cable's bank.
 // Returns none only if there's no way to fit them all.
@@ -13,7 +24,7 @@ pub fn choose_banks(cables: [Count], banks: [Count], order: Order = :largest_cab
     chosen.size == cables.size and every bank in chosen { bank < banks.size }
   }
 
-  first_fit(cables, banks) else rearrange(cables, banks, order)
+  first_fit(cables, banks) else rearrange(cables, banks, order, :plain(plain_steps))
 }
 
 // Each cable goes in the first bank that has room, so one that's added last moves no other.
@@ -30,9 +41,17 @@ fn first_fit(cables: [Count], banks: [Count]) -> List<Size>? {
 
 // The search decides how many cables of each size a bank gets. Cables of one size then go to those
 // banks in order, which keeps an electrode's cables together as far as the sizes allow.
-fn rearrange(cables: [Count], banks: [Count], order: Order) -> List<Size>? {
-  var search = Search { order, cables: stock_of(cables), banks: stock_of(banks) }
-  if not search.fill_remaining_banks() { return none }
+fn rearrange(cables: [Count], banks: [Count], order: Order, take pruning: Pruning) -> List<Size>? {
+  claim if result is some(chosen) {
+    chosen.size == cables.size and every bank in chosen { bank < banks.size }
+  }
+
+  var search = Search { order, pruning, cables: stock_of(cables), banks: stock_of(banks) }
+  has_fit = search.fill_remaining_banks() catch OutOfSteps(_) {
+    return rearrange(cables, banks, order, :priced(none))
+  }
+
+  if not has_fit { return none }
 
   var quotas = banks.map(sockets => search.take_load(sockets)), chosen = List<Size>()
   for pins in cables {
@@ -60,6 +79,7 @@ data Load { sockets: Int, cables: Map<Count, Int> }
 // so it never tries two arrangements that differ by a swap of equals.
 type Search {
   order: Order,
+  pruning: Pruning,
   cables: List<Stock>,
   banks: List<Stock>,
   dead_ends: Set<List<Int>> = Set(),
@@ -71,7 +91,9 @@ type Search {
 fn Search.fill_remaining_banks(edit self) -> Bool {
   largest = @cables.find_where(cable => cable.left > 0) else return true
   state = (@cables + @banks).map(stock => stock.left)
-  if @dead_ends.has(state) or @is_hopeless(@cables[largest].size) { return false }
+  if @dead_ends.has(state) or @is_hopeless(@cables[largest].size) or @is_priced_out() {
+    return false
+  }
 
   slack = units(@banks, 1) - units(@cables, 1)
   has_fit = match @order {
@@ -128,6 +150,7 @@ fn Search.fill_bank(
 // and goes on to the other banks. `taken` counts the bank's cables by size, `room` is its free
 // sockets, and `slack` is the most that may stay free if every cable is to fit.
 fn Search.top_up(edit self, edit taken: List<Int>, from: Size, room: Int, slack: Int) -> Bool {
+  @count_step()
   for index in from..@cables.size {
     if room - units(@cables[index..], 1) > slack { return false }
     pins = @cables[index].size
@@ -141,6 +164,12 @@ fn Search.top_up(edit self, edit taken: List<Int>, from: Size, room: Int, slack:
   }
 
   room <= slack and not @has_better_load(taken, room) and @fill_remaining_banks()
+}
+
+fn Search.count_step(edit self) {
+  :plain(steps_left) = @pruning else return
+  if steps_left == 0 { fail OutOfSteps {} }
+  @pruning = :plain(steps_left - 1)
 }
 
 // Whether a remaining cable fits in the bank's free room, or could replace one or two smaller ones
@@ -175,6 +204,15 @@ fn Search.is_hopeless(self, largest_cable: Int) -> Bool {
 }
 
 fn units(stocks: [Stock], unit: Int) -> Int { stocks.sum(stock => stock.size / unit * stock.left) }
+
+fn Search.is_priced_out(edit self) -> Bool {
+  :priced(last) = @pruning else return false
+  if last is some(prices) and pricing.rules_out(prices, @cables, @banks) { return true }
+  prices = simplex.propose_prices(@cables, @banks)
+  if not pricing.rules_out(prices, @cables, @banks) { return false }
+  @pruning = :priced(prices)
+  true
+}
 
 // Hands out the load of a bank of this size, starting with the one that has the largest cables.
 fn Search.take_load(edit self, sockets: Int) -> Map<Count, Int> {

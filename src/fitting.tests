@@ -120,15 +120,30 @@ fn crowded_amplifier(edit rng: random.Rng) -> (List<Count>, List<Count>) {
 }
 
 // Cables are already plugged in as earlier versions chose, so these numbers must never change.
-test "the search chooses the arrangements that it always has" {
+test "the search chooses the arrangements that it always has, with or without prices" {
+  steps = each(0, 300, plain_steps)
   (order, recorded) = each((Order.largest_cable, 702_872_643), (Order.smallest_bank, 789_490_298))
   var rng = random.new(3), fits = 0, checksum = 0
   for _ in 0..500 {
     (cables, banks) = crowded_amplifier(edit rng)
-    chosen = rearrange(cables, banks, order) else continue
+    chosen = rearrange(cables, banks, order, :plain(steps)) else continue
     fits += 1
     for bank in chosen { checksum = (checksum * 31 + bank) % 1_000_000_007 }
   }
 
   expect fits == 345 and checksum == recorded
+}
+
+type Pins = Int where 1 <= it <= 24
+type Cables = List<Pins> where it.size <= 16
+type Banks = Int where 1 <= it <= 6
+
+test "prices never change the search's answer" (pins: Cables, bank_count: Banks, seed: u64) {
+  order = each(Order.all)
+  cables = pins.map(size => Count(size))
+  var rng = random.new(seed)
+  share = cables.sum() / bank_count
+  banks: List<Count> = List.filled_by(bank_count, _ => max(1, share - 2 + rng.below(7)))
+  expect rearrange(cables, banks, order, :priced(none))
+    == rearrange(cables, banks, order, :plain(Int.max_value()))
 }
