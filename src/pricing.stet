@@ -1,23 +1,71 @@
 // Shows that cables can't fit, without trying to arrange them. Give each size of cable any price.
 // If the cables are worth more than the banks would be, each with its best load, there's no fit.
+part pricing_proof
+
 import ./layout { Count }
 
 // How many cables, or banks, of one size haven't been used yet.
 pub data Stock { size: Count, left: Int }
 
-// `prices` has one for each of `cables`.
+// What one bank holds. `bank` is an index into the banks' stocks, and `counts` follows the cables'.
+spec data Load { bank: Int, counts: List<Int> }
+
+spec fn Load.count(self, index: Int) -> Int { @counts.get(index) else 0 }
+
+// Each bank's load fits in it, every cable is in a load, and there are enough banks of each size.
+spec fn is_fit(loads: [Load], cables: [Stock], banks: [Stock]) -> Bool {
+  (every load in loads {
+    0 <= load.bank < banks.size
+      and (every index in 0..cables.size { load.count(index) >= 0 })
+      and load.pins(cables, cables.size) <= banks[load.bank].size
+  })
+    and (every index in 0..cables.size {
+      loads.sum(load => load.count(index)) == cables[index].left
+    })
+    and (every index in 0..banks.size {
+      loads.count(load => load.bank == index) <= banks[index].left
+    })
+}
+
+// The pins on its cables of the first n sizes.
+spec fn Load.pins(self, cables: [Stock], n: Int) -> Int {
+  if 0 < n <= cables.size { @pins(cables, n - 1) + @count(n - 1) * cables[n - 1].size } else { 0 }
+}
+
 pub fn rules_out(prices: [Int], cables: [Stock], banks: [Stock]) -> Bool {
+  require prices.size == cables.size
+
+  // Whatever the prices are, cables that can fit are never ruled out.
+  claim if result {
+    every loads: List<Load> { not is_fit(loads, cables, banks) }
+  }
+
   best = best_worths(prices, cables, largest_left(banks))
   var cables_worth = 0, banks_worth = 0
-  for index, cable in cables { cables_worth += cable.left * prices[index] }
-  for bank in banks {
+  for index, cable in cables {
+    invariant cables_worth == worth_of_cables(prices, cables, index)
+
+    cables_worth += cable.left * prices[index]
+  }
+
+  for index, bank in banks {
+    invariant banks_worth == worth_of_banks(best[cables.size], banks, index)
+
     if bank.left > 0 { banks_worth += bank.left * best[cables.size][bank.size] }
+  }
+
+  prove every loads: List<Load> {
+    if is_fit(loads, cables, banks) { cables_worth <= banks_worth }
+  } by {
+    fit_is_affordable(loads, best, prices, cables, banks)
   }
 
   cables_worth > banks_worth
 }
 
 pub fn largest_left(banks: [Stock]) -> Size {
+  claim every bank in banks { bank.left <= 0 or bank.size <= result }
+
   var largest: Size = 0
   for bank in banks {
     if bank.left > 0 { largest = max(largest, bank.size) }
@@ -28,12 +76,17 @@ pub fn largest_left(banks: [Stock]) -> Size {
 
 // `result[n][room]` is the most that cables of the first n sizes can be worth in `room` sockets.
 pub fn best_worths(prices: [Int], cables: [Stock], most_room: Size) -> List<List<Int>> {
+  claim are_bounds(result, prices, cables)
+  claim result[cables.size].size == most_room + 1
+
   var rows: List<List<Int>> = [List.filled(most_room + 1, 0)]
   for index, cable in cables { rows.push(next_row(rows[index], cable, prices[index])) }
   rows
 }
 
 fn next_row(row: [Int], cable: Stock, price: Int) -> List<Int> {
+  claim follows(result, row, cable, price)
+
   var next = copy row
   for count in 1..min(cable.left, row.size / cable.size) + 1 {
     pins = count * cable.size
