@@ -37,13 +37,6 @@ spec fn are_bounds(best: [List<Int>], prices: [Int], cables: [Stock]) -> Bool {
     and every n in 0..cables.size { follows(best[n + 1], best[n], cables[n], prices[n]) }
 }
 
-proof fn pins_are_not_negative(load: Load, cables: [Stock], n: Int) {
-  require every index in 0..cables.size { load.count(index) >= 0 }
-  claim load.pins(cables, n) >= 0
-
-  if n > 0 { pins_are_not_negative(load, cables, n - 1) }
-}
-
 proof fn load_is_bounded(
   load: Load,
   best: [List<Int>],
@@ -57,10 +50,8 @@ proof fn load_is_bounded(
   require load.pins(cables, n) <= room < best[n].size
   claim room >= 0 and load.worth(prices, n) <= best[n][room]
 
-  pins_are_not_negative(load, cables, n)
   if n > 0 {
     count = load.count(n - 1)
-    prove follows(best[n], best[n - 1], cables[n - 1], prices[n - 1])
     prove allows(best[n], best[n - 1], count * cables[n - 1].size, count * prices[n - 1])
     load_is_bounded(load, best, prices, cables, n - 1, room - count * cables[n - 1].size)
   }
@@ -135,11 +126,6 @@ proof fn fit_is_affordable(
     load_is_bounded(load, best, prices, cables, cables.size, banks[load.bank].size)
   }
 
-  sum_le(
-    loads,
-    load => load.worth(prices, cables.size),
-    load => load.bound(last, banks, banks.size),
-  )
   loads_are_worth_the_cables(loads, prices, cables, cables.size)
   bounds_are_within_the_banks(loads, last, banks, banks.size)
 }
