@@ -133,12 +133,17 @@ files, and then gives the drafts their names.
 
 **Proved,** for every description that's accepted:
 - It has at most 8,192 sockets and 8,192 contacts.
+- No group has a name that the program takes for a contact's label. Which names those are is only
+  tested.
 - Each connected contact has exactly one channel, an unplugged one has none, and no socket is used
   twice.
 - Every socket has a channel, used or not, and the channels run through the banks in order.
 - All of a cable's pins, even spare ones, are in one bank, in order, with no gaps.
 - A fixed cable that's plugged in is exactly where its line says. No cable has a pin in a held or
   aux socket, and only a fixed one can have a pin in a dead socket.
+- A long search for a fit takes a shortcut: it prices the cables that are left, and backs up if
+  they're worth more than the remaining banks could hold. That never rules out cables that can fit,
+  whatever the prices. The rest of the search is only tested.
 - A contact is faulty exactly if it's listed as faulty, or plugged into a dead socket.
 - Each bipolar recipe is a contact less a higher-numbered one on the same electrode, one step away
   in a row or a column. Every two such contacts that both work have exactly one recipe.
@@ -188,17 +193,34 @@ tight banks, mixed cable sizes, ranges, several groups and both polarities, and 
 
 **Only tested,** on chosen or random cases:
 - That the line that passes a limit is the one refused, and that one that just reaches it isn't.
-- The messages for mistakes, and which folders the check refuses.
+- That the search chooses the arrangement that it always has, with or without its shortcut, and
+  answers each of a thousand nearly full amplifiers of 32 banks within ten seconds.
+- The messages for mistakes, which folders the check refuses, and which files count as the program's.
+- That a piped description is saved as a file's is.
 - That no two recipes or channels have the same name.
 - That the folder holds only one run's files, each of them whole, even after a kill, a power cut or
   two runs at once, and the rest of what's said of the output folder above.
 
-**A known gap:** `--replace` checks the old files again once the drafts are written, and then removes
-them by name. A file that someone saves over one of them between those two steps is removed too.
+**A known and accepted gap:** `--replace` checks the old files again once the drafts are written, and
+then removes them by name. A file that someone saves over one of them between those two steps is
+removed too.
+
+## Time and memory
 
 A thousand channels take about a tenth of a second. Weight tables grow with the square of the
 channels, so 8,192 take about 5 seconds and 500 MB of disk, or with `decimals 9`, 9 seconds and
-1.9 GB. With `--replace`, the disk needs room for both the old files and the new. Fitting can take
-much longer if a dozen or more banks of mixed sizes must be filled almost exactly: one case with 16
-banks and ten sizes of cable takes 11 seconds. For fitting, each stretch of free sockets counts as a
-bank.
+1.9 GB. With `--replace`, the disk needs room for both the old files and the new.
+
+Fitting is nearly always quick, but the search never gives up, so it has no upper limit. These are
+the worst that were measured, on random amplifiers that were nearly or exactly full, with up to 40
+dead sockets. The usual cables are twelve sizes from 4 to 32 pins.
+
+| Banks | Cables | Worst time | Worst memory |
+|-|-|-|-|
+| 32 to 256 of one size: 32, 64 or 128 sockets | usual | 0.03 seconds, in 75,000 tries | under 15 MB |
+| 32 or 128, of mixed sizes | usual | 4 seconds | 40 MB |
+| 32 of 64 | up to 20 sizes, from 3 to 32 pins | 5 seconds | under 15 MB |
+| 8 of 1,024 | usual | 10 seconds | under 15 MB |
+| 64 of 128, or 32 of 256 | 20 to 100 sizes | **no answer in 4 minutes,** in 5 of 900 tries | 76 MB by then, and growing |
+
+If a description is slow, give some of its cables `plug` lines, which takes them out of the search.

@@ -1,5 +1,8 @@
 # Reviews
 
+The bugs in the reviews at 3aa7807 and be83628 are fixed, and the owner has settled their questions.
+A hand-made diagram is now kept, a group can't have a contact's label, and the rest stay as they were.
+
 ## 2027-01-08, at 3aa7807
 
 Two bugs, neither of which gives a wrong answer or loses data.

@@ -258,6 +258,20 @@ test "a diagram that was copied to the other one's name is kept" with scenarios 
   })
 }
 
+test "a run's files are replaced even if they were added to and made read-only" with scenarios {
+  with_description(ward, () => {
+    prepare(:earlier_run)
+    for name, text in files_in("maps") {
+      write_file("maps/{name}", "{text}Check S2 again.\n")
+      main_host()
+        .run_function(() => file_details.chmod("maps/{name}", 0o400) catch e { panic("{e}") })
+    }
+
+    expect run_command("in --out maps --replace").exit_code == 0
+    expect files_in("maps") == files_of("in")
+  })
+}
+
 test "the files of any run can be replaced" (seed: u64) with scenarios {
   drawn = model.random_ward(seed)
   if not drawn.can_fit() { return }

@@ -43,7 +43,6 @@ pub fn rules_out(prices: [Int], cables: [Stock], banks: [Stock]) -> Bool {
   best = best_worths(prices, cables, largest_left(banks))
   var cables_worth = 0, banks_worth = 0
   for index, cable in cables { cables_worth += cable.left * prices[index] }
-
   for index, bank in banks {
     invariant banks_worth == worth_of_banks(best[cables.size], banks, index)
 
