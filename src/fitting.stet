@@ -205,6 +205,7 @@ fn Search.is_hopeless(self, largest_cable: Int) -> Bool {
 
 fn units(stocks: [Stock], unit: Int) -> Int { stocks.sum(stock => stock.size / unit * stock.left) }
 
+// What this rules out isn't kept in `dead_ends`, which would take ten times the memory for no gain.
 fn Search.is_priced_out(edit self) -> Bool {
   :priced(last) = @pruning else return false
   if last is some(prices) and pricing.rules_out(prices, @cables, @banks) { return true }
