@@ -66,6 +66,10 @@ fn with_plain_line_ends(text: Str) -> Text {
 }
 
 fn add_statement(edit listed: Equipment, keyword: Str, words: [Str]) {
+  claim if succeeds and (old listed).banks.sum(bank => bank.sockets) <= 8192 {
+    listed.banks.sum(bank => bank.sockets) <= 8192
+  }
+
   claim if succeeds and contacts_in((old listed).electrodes) <= 8192 {
     contacts_in(listed.electrodes) <= 8192
   }
