@@ -1,6 +1,8 @@
 // These tests run the real main on a simulated machine.
+import codec
 import file_details
 import io
+import sha256
 import sim
 import tasks
 import unix
@@ -23,6 +25,16 @@ fn with_description(text: Str, scene: fn()) {
 
 fn refusal(exit_code: Int, message: Str) -> CommandResult {
   CommandResult { exit_code, stderr: "chanmap: {message}\n" }
+}
+
+fn expect_chart(text: Str, chart: Str, warnings: Str = "") {
+  with_description(text, () => {
+    expect run_command("in") == CommandResult { stdout: chart, stderr: warnings }
+  })
+}
+
+fn expect_mistake(text: Str, message: Str) {
+  with_description(text, () => { expect run_command("in") == refusal(1, message) })
 }
 
 test "prints the plug chart" with scenarios {
@@ -969,4 +981,122 @@ test "a decimals line changes nothing but the weight tables" (seed: u64) with sc
       if not name.starts_with("weights-") { expect text == earlier[name] }
     }
   })
+}
+
+// Other tests check what the files mean. This one notices any change at all, such as to a color.
+test "the nine files are the same as they've been, byte for byte" with scenarios {
+  text = """
+    bank A sockets=24
+    bank B sockets=16
+    grid G rows=4 columns=5 first=bottom-right along=columns snake=yes cables=12,10
+    strip AT contacts=6 cables=8
+    strip PT contacts=8 first=right cables=4
+    faulty G12..13
+    faulty AT6
+    unplugged PT/1
+    group Temporal AT PT G1..4
+    """
+  chart = """
+    Bank  Sockets  Channels  Cable    Contacts  Notes
+    A     1..12    1..12     G/1      G1..12    faulty: G12
+    A     13..22   13..22    G/2      G13..20   faulty: G13; 2 spare pins at the end
+    A     23..24   23..24    (empty)
+
+    B     1..8     25..32    AT/1     AT1..6    faulty: AT6; 2 spare pins at the end
+    B     9..12    33..36    PT/2     PT5..8
+    B     13..16   37..40    (empty)
+
+    -     -        -         PT/1     PT1..4    leave unplugged
+
+    """
+
+  // How each file's SHA-256 begins.
+  digests = [
+    ("plug-chart.txt", "59a7d8263ce7c250"),
+    ("channels.csv", "c89616363e655ad2"),
+    ("neighbors.csv", "4adbfcdc6832246c"),
+    ("weights-bipolar.csv", "61b577bd0ab792dc"),
+    ("weights-common-average.csv", "6d2ead9bfe355bc6"),
+    ("weights-electrode-average.csv", "a694ad3fdedd0af5"),
+    ("weights-group-average.csv", "6848b6adfde1361f"),
+    ("electrodes.svg", "f00f5366dc1bdd9d"),
+    ("banks.svg", "8a494e3fd39145dc"),
+  ]
+
+  with_description(text, () => {
+    expect run_command("in -o maps") == CommandResult { stdout: chart }
+    saved = files_in("maps")
+    expect saved.size == 9
+    for (name, digest) in digests {
+      expect codec.hex(sha256.sha256(saved[name])).starts_with(digest)
+    }
+
+    write_file("in", "{text}\nfaulty G1")
+    expect run_command("in --out maps")
+      == refusal(2, "maps has an earlier run's files; use --replace to replace them")
+    expect files_in("maps") == saved
+  })
+}
+
+// Both have free stretches of 16 and 8 sockets. `fitting.Order` says why their charts must differ.
+test "cables are rearranged one way if every socket is free, and another if not" with scenarios {
+  strips = "strip S contacts=4\nstrip T contacts=4\nstrip U contacts=10\n"
+  all_free = """
+    Bank  Sockets  Channels  Cable    Contacts  Notes
+    A     1..4     1..4      S/1      S1..4
+    A     5..14    5..14     U/1      U1..10
+    A     15..16   15..16    (empty)
+
+    B     1..4     17..20    T/1      T1..4
+    B     5..8     21..24    (empty)
+
+    """
+  one_dead = """
+    Bank  Sockets  Channels  Cable    Contacts  Notes
+    A     1..10    1..10     U/1      U1..10
+    A     11..16   11..16    (empty)
+
+    B     1..4     17..20    S/1      S1..4
+    B     5..8     21..24    T/1      T1..4
+    B     9        25        (dead)
+
+    """
+  expect_chart("bank A sockets=16\nbank B sockets=8\n{strips}", all_free)
+  expect_chart("bank A sockets=16\nbank B sockets=9\n{strips}dead B 9\n", one_dead)
+}
+
+test "a file may have a byte-order mark, comments and mixed line ends" with scenarios {
+  text =
+    "\u{feff}bank A sockets=6\r\nstrip S contacts=4 # left side\rfaulty S2 #S3\ngroup Tip S1..2"
+  chart = """
+    Bank  Sockets  Channels  Cable    Contacts  Notes
+    A     1..4     1..4      S/1      S1..4     faulty: S2
+    A     5..6     5..6      (empty)
+
+    """
+  expect_chart(text, chart, warning("Tip"))
+}
+
+test "only the first mistake is reported" with scenarios {
+  text = "bank A sockets=8\nstrip S contacts=4\naux ECG bank=A socket=7\ndead A 6..8\nfaulty S9\n"
+  expect_mistake(text, "in:4: ECG can't be in socket 7 of bank A, which is dead")
+}
+
+test "a group may have a bank's name, and an aux a group's or an electrode's" with scenarios {
+  text = """
+    bank A sockets=6
+    strip S contacts=4
+    group Tip S1..2
+    group A S3..4
+    aux Tip bank=A socket=1
+    aux S bank=A socket=6
+    """
+  chart = """
+    Bank  Sockets  Channels  Cable  Contacts  Notes
+    A     1        1         (aux)  Tip
+    A     2..5     2..5      S/1    S1..4
+    A     6        6         (aux)  S
+
+    """
+  expect_chart(text, chart)
 }
