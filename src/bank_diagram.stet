@@ -113,8 +113,8 @@ fn panel(wired: Wiring, blocks: [Block], pitch: Int) -> Panel {
 
 fn socket_shapes(wired: Wiring, index: Size, pitch: Int, starts_block: Bool) -> List<Html> {
   channel = wired.channels[index]
-  x = 10 + (channel.socket - 1) % sockets_per_row * pitch
-  y = ((channel.socket - 1) / sockets_per_row + 1) * row_height - socket_height
+  x = 10 + (channel.socket.number - 1) % sockets_per_row * pitch
+  y = ((channel.socket.number - 1) / sockets_per_row + 1) * row_height - socket_height
   Look { label, heading, fill, color, dashes, .. } = look_of(wired, channel)
   var shapes = List<Html>()
   if starts_block and heading is some(words) { shapes.push(drawing.caption(x, y - 5, words)) }
@@ -124,7 +124,7 @@ fn socket_shapes(wired: Wiring, index: Size, pitch: Int, starts_block: Bool) -> 
   shapes.push(
     "<rect x='{x}' y='{y}' width='{width}' height='{socket_height}' rx='5' fill='{fill}' stroke='{muted}' stroke-dasharray='{dashes}'/>\n"
   )
-  shapes.push(drawing.centered(middle, y + 13, "{channel.socket}", 10, color))
+  shapes.push(drawing.centered(middle, y + 13, "{channel.socket.number}", 10, color))
   shapes.push(
     drawing.centered(middle, y + 28, label, 13, color, is_bold: channel.contact() is not none)
   )

@@ -38,7 +38,7 @@ pub fn Recipe.weights(self, wired: Wiring) -> List<Int> {
 
   // No held, aux or dead channel does.
   claim every index, weight in result {
-    socket = wired.channels[index].place()
+    socket = wired.channels[index].socket
     listed = wired.equipment
     if listed.is_held(socket) or listed.auxes.has(socket) or listed.dead.has(socket) { weight == 0 }
   }

@@ -84,7 +84,7 @@ pub fn summary(wired: Wiring, block: Block, cable: Size) -> Text {
 }
 
 fn sockets(wired: Wiring, block: Block) -> Text {
-  first = wired.channels[block.start].socket
+  first = wired.channels[block.start].socket.number
   range(first, first + block.size - 1)
 }
 
@@ -97,7 +97,7 @@ pub fn plug_lines(wired: Wiring) -> Text {
     index = block.cable else continue
     cable = wired.cables[index]
     if listed.plugs.has(cable) { continue }
-    socket = wired.channels[block.start].socket
+    socket = wired.channels[block.start].socket.number
     lines[index] =
       "plug {listed.cable_label(cable)} bank={listed.banks[block.bank].name} socket={socket}\n"
   }

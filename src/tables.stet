@@ -41,8 +41,8 @@ pub fn channels(wired: Wiring) -> Text {
       "{index + 1}",
       label(wired, index),
       status(wired, index).name,
-      listed.banks[channel.bank].name,
-      "{channel.socket}",
+      listed.banks[channel.socket.bank].name,
+      "{channel.socket.number}",
     ]
 
     cable: List<Text> = match channel.lead {

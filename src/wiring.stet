@@ -5,12 +5,10 @@ import ./placement
 // One pin of a cable. `cable` is an index into the wiring's list, and a spare pin has no contact.
 pub data Lead { cable: Size, pin: Int, contact: Contact? }
 
-// One socket of the amplifier, and what's in it. `bank` is an index, and `socket` starts at 1.
-pub data Channel { bank: Size, socket: Int, role: Role, lead: Lead? }
+// One socket of the amplifier, and what's in it.
+pub data Channel { socket: Socket, role: Role, lead: Lead? }
 
 pub fn Channel.contact(self) -> Contact? { (try @lead).contact }
-
-pub spec fn Channel.place(self) -> Socket { Socket { bank: @bank, number: @socket } }
 
 // Why the socket has no pin in it. Returns none if it has one.
 pub fn Channel.vacancy(self) -> Role? {
@@ -51,21 +49,20 @@ pub type Wiring {
 spec fn Channel.is_allowed(self, listed: Equipment, cables: [Cable]) -> Bool {
   lead = @lead else return true
   cable = cables.get(lead.cable) else return false
-  start = listed.plugs.get(cable) else return listed.is_free(@place())
-  @bank == start.bank and @socket == start.number + lead.pin - 1
+  start = listed.plugs.get(cable) else return listed.is_free(@socket)
+  @socket.bank == start.bank and @socket.number == start.number + lead.pin - 1
 }
 
 spec fn Channel.knows_if_dead(self, listed: Equipment) -> Bool {
-  (@role is :dead) == listed.dead.has(@place())
+  (@role is :dead) == listed.dead.has(@socket)
 }
 
 spec fn sockets_in(banks: [Bank]) -> Int { banks.sum(bank => bank.sockets) }
 
 spec fn has_every_socket(channels: [Channel], banks: [Bank]) -> Bool {
-  every bank in 0..banks.size, socket in 1..=banks[bank].sockets {
-    channels.get(sockets_in(banks[..bank]) + socket - 1) is some(channel)
-      and channel.bank == bank
-      and channel.socket == socket
+  every bank in 0..banks.size, number in 1..=banks[bank].sockets {
+    channels.get(sockets_in(banks[..bank]) + number - 1) is some(channel)
+      and channel.socket == Socket { bank, number }
   }
 }
 
@@ -89,7 +86,7 @@ spec fn is_index_of(indexes: Map<Contact, Size>, channels: [Channel]) -> Bool {
 spec fn keeps_cables_whole(channels: [Channel]) -> Bool {
   every a in channels, b in channels {
     if a.lead is some(x) and b.lead is some(y) and x.cable == y.cable {
-      a.bank == b.bank and a.socket - b.socket == x.pin - y.pin
+      a.socket.bank == b.socket.bank and a.socket.number - b.socket.number == x.pin - y.pin
     }
   }
 }
@@ -106,13 +103,13 @@ spec fn Channel.is_true_to(self, cables: [Cable]) -> Bool {
 }
 
 spec fn Channel.is_in(self, banks: [Bank]) -> Bool {
-  @bank < banks.size and 1 <= @socket <= banks[@bank].sockets
+  @socket.bank < banks.size and 1 <= @socket.number <= banks[@socket.bank].sockets
 }
 
 spec fn is_in_socket_order(channels: [Channel]) -> Bool {
   every i in 0..channels.size, j in 0..i {
-    channels[j].bank < channels[i].bank
-      or (channels[j].bank == channels[i].bank and channels[j].socket < channels[i].socket)
+    (earlier, later) = (channels[j].socket, channels[i].socket)
+    earlier.bank < later.bank or (earlier.bank == later.bank and earlier.number < later.number)
   }
 }
 
@@ -148,9 +145,7 @@ spec fn channels_of(channels: [Channel], contact: Contact) -> Int {
 // The two differ only in what's plugged in.
 spec fn has_same_sockets(channels: [Channel], others: [Channel]) -> Bool {
   channels.size == others.size and every at, channel in channels {
-    channel.bank == others[at].bank
-      and channel.socket == others[at].socket
-      and channel.role == others[at].role
+    channel.socket == others[at].socket and channel.role == others[at].role
   }
 }
 
@@ -159,8 +154,8 @@ spec fn Channel.follows(self, cables: [Cable], starts: Map<Cable, Socket>) -> Bo
   lead = @lead else return true
   cable = cables.get(lead.cable) else return false
   starts.get(cable) is some(start)
-    and @bank == start.bank
-    and @socket == start.number + lead.pin - 1
+    and @socket.bank == start.bank
+    and @socket.number == start.number + lead.pin - 1
 }
 
 fn index_contacts(channels: [Channel]) -> Map<Contact, Size> {
@@ -184,13 +179,11 @@ fn empty_channels(listed: Equipment) -> List<Channel> {
 
   var channels = List<Channel>()
   for index, bank in listed.banks {
-    invariant every channel in channels { channel.bank < index }
+    invariant every channel in channels { channel.socket.bank < index }
 
-    channels.append(List.filled_by(bank.sockets, at => Channel {
-      bank: index,
-      socket: at + 1,
-      role: listed.role(Socket { bank: index, number: at + 1 }),
-      lead: none,
+    channels.append(List.filled_by(bank.sockets, at => {
+      socket = Socket { bank: index, number: at + 1 }
+      Channel { socket, role: listed.role(socket), lead: none }
     }))
   }
 
@@ -219,7 +212,7 @@ fn plug_in(edit channels: List<Channel>, banks: [Bank], cable: Cable, index: Siz
     }
 
     edit channel = channels[first + pin - 1]
-    if channel.bank != start.bank or channel.socket != start.number + pin - 1 {
+    if channel.socket.bank != start.bank or channel.socket.number != start.number + pin - 1 {
       panic("a cable was placed outside its bank")
     }
 
@@ -233,8 +226,8 @@ spec fn Channel.has_pin_of(self, cable: Cable, index: Int, start: Socket) -> Boo
     and lead.cable == index
     and 1 <= lead.pin <= cable.pins
     and lead.contact == cable.contact_on(lead.pin)
-    and @bank == start.bank
-    and @socket == start.number + lead.pin - 1
+    and @socket.bank == start.bank
+    and @socket.number == start.number + lead.pin - 1
 }
 
 // Nothing at all is plugged into an aux's socket or a held one, and only a fixed cable into a dead
@@ -243,9 +236,9 @@ pub proof fn keeps_sockets_clear(wired: Wiring) {
   claim every channel in wired.channels {
     if channel.lead is some(lead) {
       listed = wired.equipment
-      not listed.auxes.has(channel.place())
-        and not listed.is_held(channel.place())
-        and (listed.plugs.has(wired.cables[lead.cable]) or not listed.dead.has(channel.place()))
+      not listed.auxes.has(channel.socket)
+        and not listed.is_held(channel.socket)
+        and (listed.plugs.has(wired.cables[lead.cable]) or not listed.dead.has(channel.socket))
     }
   }
 }
@@ -267,7 +260,7 @@ pub fn Wiring.channel_of(self, contact: Contact) -> Size? {
 pub fn Wiring.is_faulty(self, contact: Contact) -> Bool {
   claim result
     == (equipment.is_listed(contact, @equipment.faulty) or any channel in @channels {
-      channel.contact() == contact and @equipment.dead.has(channel.place())
+      channel.contact() == contact and @equipment.dead.has(channel.socket)
     })
 
   @equipment.lists_as_faulty(contact)
@@ -295,9 +288,15 @@ pub data Block { bank: Size, start: Size, size: Size, cable: Size? }
 pub fn Wiring.blocks(self) -> List<Block> {
   var blocks = List<Block>(), start = 0
   for run in @channels.chunks_by(
-    channel => (channel.bank, channel.lead?.cable, channel.vacancy())
+    channel => (channel.socket.bank, channel.lead?.cable, channel.vacancy())
   ) {
-    blocks.push(Block { bank: run[0].bank, start, size: run.size, cable: run[0].lead?.cable })
+    blocks.push(Block {
+      bank: run[0].socket.bank,
+      start,
+      size: run.size,
+      cable: run[0].lead?.cable,
+    })
+
     start += run.size
   }
 

@@ -11,7 +11,7 @@ fn sockets_of(text: Str) -> Text {
       none => "-"
     }
 
-    sockets.push("{wired.equipment.banks[channel.bank].name}{channel.socket}:{held}")
+    sockets.push("{wired.equipment.banks[channel.socket.bank].name}{channel.socket.number}:{held}")
   }
 
   sockets.join(" ")
