@@ -1,7 +1,7 @@
 // Draws each bank's sockets, with the cables that go in them.
 import markup
 import ./drawing { Panel, faulty_red, ink, muted }
-import ./equipment { Equipment, Role }
+import ./equipment { Contact }
 import ./wiring { Block, Channel, Wiring }
 
 pub const title = "Amplifier banks"
@@ -25,25 +25,12 @@ data Look {
 }
 
 fn look_of(wired: Wiring, channel: Channel) -> Look {
-  listed = wired.equipment
-  lead = channel.lead else return vacant_look(listed, channel.role)
-  heading = listed.cable_label(wired.cables[lead.cable])
-  fill = drawing.cable_color(lead.cable)
-  contact = lead.contact else return Look { label: "spare", heading, fill }
-  label = listed.label(contact)
-  if wired.is_faulty(contact) {
-    return Look { label, heading, fill: faulty_red, color: "white" }
-  }
-
-  Look { label, heading, fill, color: ink }
-}
-
-fn vacant_look(listed: Equipment, role: Role) -> Look {
-  match role {
-    :free => Look { label: "empty", dashes: "4 3" }
+  match channel.occupant() {
+    :cable(index) => pin_look(wired, index, channel.contact())
+    :empty => Look { label: "empty", dashes: "4 3" }
     :held(cable) => Look {
       label: "held",
-      heading: "for {listed.cable_label(cable)}",
+      heading: "for {wired.equipment.cable_label(cable)}",
       fill: held_cream,
       dashes: "1 2",
       key: "Dotted cream: held for the unplugged cable that's named above it, so leave it empty.",
@@ -64,10 +51,24 @@ fn vacant_look(listed: Equipment, role: Role) -> Look {
   }
 }
 
+// `cable` is an index into the wiring's list.
+fn pin_look(wired: Wiring, cable: Size, carried: Contact?) -> Look {
+  heading = wired.equipment.cable_label(wired.cables[cable])
+  fill = drawing.cable_color(cable)
+  contact = carried else return Look { label: "spare", heading, fill }
+  label = wired.equipment.label(contact)
+  if wired.is_faulty(contact) {
+    return Look { label, heading, fill: faulty_red, color: "white" }
+  }
+
+  Look { label, heading, fill, color: ink }
+}
+
 pub fn svg(wired: Wiring) -> Text {
   looks = wired.channels.map(channel => look_of(wired, channel))
   pitch = socket_pitch(looks)
-  panels = wired.blocks().chunks_by(block => block.bank).map(blocks => panel(wired, blocks, pitch))
+  panels =
+    wired.blocks().chunks_by(block => block.bank()).map(blocks => panel(wired, blocks, pitch))
   var key: List<Text> = [
     "Each socket shows its number, its contact and its channel. A cable is named above its first pin.",
     "Solid red: faulty, but still plugged in. Dashed: empty.",
@@ -93,7 +94,7 @@ fn socket_pitch(looks: [Look]) -> Int {
 
 // `blocks` are all of one bank's.
 fn panel(wired: Wiring, blocks: [Block], pitch: Int) -> Panel {
-  bank = wired.equipment.banks[blocks[0].bank]
+  bank = wired.equipment.banks[blocks[0].bank()]
   width = min(bank.sockets, sockets_per_row) * pitch + 16
   height = bank.sockets.ceil_div(sockets_per_row) * row_height + 10
   var shapes: List<Html> = [
@@ -101,12 +102,12 @@ fn panel(wired: Wiring, blocks: [Block], pitch: Int) -> Panel {
   ]
 
   for block in blocks {
-    for index in block.start..block.start + block.size {
-      shapes.append(socket_shapes(wired, index, pitch, starts_block: index == block.start))
+    for index in block.first_channel..block.first_channel + block.sockets.size {
+      shapes.append(socket_shapes(wired, index, pitch, starts_block: index == block.first_channel))
     }
   }
 
-  first = blocks[0].start + 1
+  first = blocks[0].first_channel + 1
   detail = "{bank.sockets.with_noun("socket", "sockets")}, from channel {first}"
   drawing.titled("Bank {bank.name}", detail, Panel { width, height, shapes })
 }

@@ -48,7 +48,7 @@ fn panel(wired: Wiring, blocks: [Block], index: Size) -> Panel {
 
   height += 4
   for block in blocks {
-    cable = block.cable else continue
+    :cable(cable) = block.occupant else continue
     if wired.cables[cable].electrode != index { continue }
     text = plug_chart.summary(wired, block, cable)
     height += line_height

@@ -65,9 +65,9 @@ pub spec fn are_apart(plugs: Map<Cable, Socket>, auxes: Map<Socket, Text>) -> Bo
   }
 }
 
-// What the description keeps a socket for. One that's held for a cable stays empty while that cable
-// is unplugged.
-pub type Role = free | held(Cable) | aux(Text) | dead
+// What the description keeps a socket for. A `fixed` one is for the cable whose plug line covers
+// it, whether or not that cable is plugged in.
+pub type Role = free | fixed(Cable) | aux(Text) | dead
 
 // A dead socket is `dead` even if a fixed cable covers it.
 pub fn Equipment.role(self, socket: Socket) -> Role {
@@ -77,7 +77,7 @@ pub fn Equipment.role(self, socket: Socket) -> Role {
   if @dead.has(socket) { return :dead }
   if @auxes.get(socket) is some(name) { return :aux(name) }
   for cable, start in @plugs {
-    if cable.sockets_from(start).has(socket) { return :held(cable) }
+    if cable.sockets_from(start).has(socket) { return :fixed(cable) }
   }
 
   :free

@@ -1,11 +1,11 @@
 // The chart for the person who plugs in the cables.
 import unicode
-import ./equipment { Cable, Contact, Equipment, Role }
+import ./equipment { Cable, Contact, Equipment }
 import ./wiring { Block, Wiring }
 
 pub fn text(wired: Wiring) -> Text {
   var rows: List<List<Text>> = [["Bank", "Sockets", "Channels", "Cable", "Contacts", "Notes"]]
-  for index, blocks in wired.blocks().chunks_by(block => block.bank).list() {
+  for index, blocks in wired.blocks().chunks_by(block => block.bank()).list() {
     if index > 0 { rows.push([]) }
     for block in blocks { rows.push(row(wired, block)) }
   }
@@ -28,26 +28,25 @@ pub fn text(wired: Wiring) -> Text {
 }
 
 fn row(wired: Wiring, block: Block) -> List<Text> {
+  listed = wired.equipment
   position: List<Text> = [
-    wired.equipment.banks[block.bank].name,
-    sockets(wired, block),
-    range(block.start + 1, block.start + block.size),
+    listed.banks[block.bank()].name,
+    sockets(block),
+    range(block.first_channel + 1, block.first_channel + block.sockets.size),
   ]
 
-  index = block.cable
-    else return position + vacant_cells(wired.equipment, wired.channels[block.start].role)
-  cable = wired.cables[index]
-  position
-    + [wired.equipment.cable_label(cable), contacts(wired.equipment, cable), notes(wired, cable)]
-}
-
-fn vacant_cells(listed: Equipment, role: Role) -> List<Text> {
-  match role {
-    :free => ["(empty)"]
+  occupant: List<Text> = match block.occupant {
+    :cable(index) => {
+      cable = wired.cables[index]
+      [listed.cable_label(cable), contacts(listed, cable), notes(wired, cable)]
+    }
+    :held(cable) => ["(empty)", "", "held for {listed.cable_label(cable)}"]
     :aux(name) => ["(aux)", name]
     :dead => ["(dead)"]
-    :held(cable) => ["(empty)", "", "held for {listed.cable_label(cable)}"]
+    :empty => ["(empty)"]
   }
+
+  position + occupant
 }
 
 fn contacts(listed: Equipment, cable: Cable) -> Text {
@@ -79,14 +78,11 @@ fn range(first: Int, last: Int) -> Text {
 pub fn summary(wired: Wiring, block: Block, cable: Size) -> Text {
   listed = wired.equipment
   name = listed.cable_label(wired.cables[cable])
-  noun = if block.size == 1 { "socket" } else { "sockets" }
-  "{name}: {contacts(listed, wired.cables[cable])} in bank {listed.banks[block.bank].name}, {noun} {sockets(wired, block)}"
+  noun = if block.sockets.size == 1 { "socket" } else { "sockets" }
+  "{name}: {contacts(listed, wired.cables[cable])} in bank {listed.banks[block.bank()].name}, {noun} {sockets(block)}"
 }
 
-fn sockets(wired: Wiring, block: Block) -> Text {
-  first = wired.channels[block.start].socket.number
-  range(first, first + block.size - 1)
-}
+fn sockets(block: Block) -> Text { range(block.sockets.start.number, block.sockets.last()) }
 
 // The lines that would fix each plugged-in cable that isn't fixed yet. An empty line comes first,
 // since they're appended to a description whose last line may not have ended.
@@ -94,12 +90,12 @@ pub fn plug_lines(wired: Wiring) -> Text {
   listed = wired.equipment
   var lines: List<Text> = List.filled(wired.cables.size, "")
   for block in wired.blocks() {
-    index = block.cable else continue
+    :cable(index) = block.occupant else continue
     cable = wired.cables[index]
     if listed.plugs.has(cable) { continue }
-    socket = wired.channels[block.start].socket.number
+    socket = block.sockets.start.number
     lines[index] =
-      "plug {listed.cable_label(cable)} bank={listed.banks[block.bank].name} socket={socket}\n"
+      "plug {listed.cable_label(cable)} bank={listed.banks[block.bank()].name} socket={socket}\n"
   }
 
   joined = lines.join("")

@@ -3,26 +3,27 @@ import csv
 import ./decimals
 import ./equipment { Contact }
 import ./montage { Recipe }
-import ./wiring { Wiring }
+import ./wiring { Channel, Wiring }
 
 type Status = good | faulty | spare | empty | aux | dead
 
-fn status(wired: Wiring, index: Size) -> Status {
-  channel = wired.channels[index]
-  lead = channel.lead else return match channel.role {
-    :free | :held(_) => :empty
+fn status(wired: Wiring, channel: Channel) -> Status {
+  match channel.occupant() {
+    :cable(_) => {
+      contact = channel.contact() else return :spare
+      if wired.is_faulty(contact) { :faulty } else { :good }
+    }
+    :held(_) | :empty => :empty
     :aux(_) => :aux
     :dead => :dead
   }
-
-  contact = lead.contact else return :spare
-  if wired.is_faulty(contact) { :faulty } else { :good }
 }
 
 // No contact's label or aux's name has a dot, so each channel's label is its own.
 fn label(wired: Wiring, index: Size) -> Text {
-  if wired.channels[index].role is :aux(name) { return name }
-  contact = wired.channels[index].contact() else return "unused.{index + 1}"
+  channel = wired.channels[index]
+  if channel.occupant() is :aux(name) { return name }
+  contact = channel.contact() else return "unused.{index + 1}"
   wired.equipment.label(contact)
 }
 
@@ -40,7 +41,7 @@ pub fn channels(wired: Wiring) -> Text {
     position: List<Text> = [
       "{index + 1}",
       label(wired, index),
-      status(wired, index).name,
+      status(wired, channel).name,
       listed.banks[channel.socket.bank].name,
       "{channel.socket.number}",
     ]
@@ -56,8 +57,8 @@ pub fn channels(wired: Wiring) -> Text {
   out.take_text()
 }
 
-fn contact_cells(wired: Wiring, held: Contact?) -> List<Text> {
-  contact = held else return ["", "", "", ""]
+fn contact_cells(wired: Wiring, carried: Contact?) -> List<Text> {
+  contact = carried else return ["", "", "", ""]
   electrode = wired.equipment.electrodes[contact.electrode]
   place = electrode.layout.place_of(contact.number)
   [electrode.name, "{contact.number}", "{place.row}", "{place.column}"]

@@ -1,18 +1,32 @@
 // Plugs the cables into the banks, which gives each contact its channel.
-import ./equipment { Bank, Cable, Contact, Equipment, Role, Socket }
+import ./equipment { Bank, Cable, Contact, Equipment, Role, Socket, Stretch }
 import ./placement
 
 // One pin of a cable. `cable` is an index into the wiring's list, and a spare pin has no contact.
 pub data Lead { cable: Size, pin: Int, contact: Contact? }
 
-// One socket of the amplifier, and what's in it.
-pub data Channel { socket: Socket, role: Role, lead: Lead? }
+// One socket of the amplifier. Its role is private, since that alone doesn't say what's in the
+// socket, and `occupant` does.
+pub type Channel { pub readonly socket: Socket, pub readonly lead: Lead?, role: Role }
 
 pub fn Channel.contact(self) -> Contact? { (try @lead).contact }
 
-// Why the socket has no pin in it. Returns none if it has one.
-pub fn Channel.vacancy(self) -> Role? {
-  if @lead is none { @role } else { none }
+// What's in a socket, as the chart, the tables and the diagrams all show it.
+pub type Occupant =
+  | cable(Size)  // A pin of the cable at this index in the wiring's list, even in a dead socket.
+  | held(Cable)  // Nothing, as the socket is kept for this fixed cable, which is unplugged.
+  | aux(Text)
+  | dead
+  | empty
+
+pub fn Channel.occupant(self) -> Occupant {
+  if @lead is some(lead) { return :cable(lead.cable) }
+  match @role {
+    :fixed(cable) => :held(cable)
+    :aux(name) => :aux(name)
+    :dead => :dead
+    :free => :empty
+  }
 }
 
 // `channels` has every socket, bank after bank. A user sees a channel's index plus one.
@@ -281,23 +295,19 @@ pub spec fn Wiring.is_good(self, index: Size) -> Bool {
   @channels[index].contact() is some(contact) and not @is_faulty(contact)
 }
 
-// Consecutive channels of one bank, which hold one cable, or else have no pins and the same role.
-// `start` is an index.
-pub data Block { bank: Size, start: Size, size: Size, cable: Size? }
+// Adjacent sockets that have the same occupant, such as all of one cable's. `first_channel` is an
+// index.
+pub data Block { sockets: Stretch, first_channel: Size, occupant: Occupant }
 
+pub fn Block.bank(self) -> Size { @sockets.start.bank }
+
+// Every socket is in one block, and they're in the order of their channels.
 pub fn Wiring.blocks(self) -> List<Block> {
-  var blocks = List<Block>(), start = 0
-  for run in @channels.chunks_by(
-    channel => (channel.socket.bank, channel.lead?.cable, channel.vacancy())
-  ) {
-    blocks.push(Block {
-      bank: run[0].socket.bank,
-      start,
-      size: run.size,
-      cable: run[0].lead?.cable,
-    })
-
-    start += run.size
+  var blocks = List<Block>(), first_channel = 0
+  for run in @channels.chunks_by(channel => (channel.socket.bank, channel.occupant())) {
+    sockets = Stretch { start: run[0].socket, size: run.size }
+    blocks.push(Block { sockets, first_channel, occupant: run[0].occupant() })
+    first_channel += run.size
   }
 
   blocks
