@@ -87,7 +87,10 @@ fn add_weight(edit weights: List<Int>, side: [Size], weight: Int) {
 // A recipe for each two neighbors that both work. Nothing bridges the gap that a faulty one leaves.
 pub fn bipolar(wired: Wiring) -> List<Recipe> {
   claim every recipe in result { recipe.is_sound(wired) }
+
+  // The claims below say which contacts a recipe has. Only this one says that its row isn't scaled.
   claim every recipe in result { recipe.divisor() == 1 }
+
   claim every recipe in result {
     recipe.contacts(wired) is some(pair) and wired.equipment.are_neighbors(pair.low, pair.high)
   }

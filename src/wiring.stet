@@ -45,11 +45,8 @@ pub type Wiring {
   // A cable is never split: its pins are in one bank, in order, with no gaps between them.
   claim keeps_cables_whole(@channels)
   claim every channel in @channels { channel.is_true_to(@cables) }
-  // Each channel is a socket that exists, and no socket is used twice.
-  claim every channel in @channels { channel.is_in(@equipment.banks) }
-  claim is_in_socket_order(@channels)
-  // Every socket has a channel, whether or not it's used, so a channel's number is its socket's
-  // plus all the sockets of the banks before it.
+  // Every socket has exactly one channel, whether or not it's used, and there are no others. A
+  // channel's number is its socket's plus all the sockets of the banks before it.
   claim @channels.size == sockets_in(@equipment.banks)
   claim has_every_socket(@channels, @equipment.banks)
   // Every pin of every cable has a socket, even a spare one.
@@ -116,17 +113,6 @@ spec fn Channel.is_true_to(self, cables: [Cable]) -> Bool {
   }
 }
 
-spec fn Channel.is_in(self, banks: [Bank]) -> Bool {
-  @socket.bank < banks.size and 1 <= @socket.number <= banks[@socket.bank].sockets
-}
-
-spec fn is_in_socket_order(channels: [Channel]) -> Bool {
-  every i in 0..channels.size, j in 0..i {
-    (earlier, later) = (channels[j].socket, channels[i].socket)
-    earlier.bank < later.bank or (earlier.bank == later.bank and earlier.number < later.number)
-  }
-}
-
 pub fn connect(take listed: Equipment) -> Wiring {
   proved require equipment.are_apart(listed.plugs, listed.auxes)
   claim if succeeds { identical(result.equipment, old listed) }
@@ -184,17 +170,12 @@ fn index_contacts(channels: [Channel]) -> Map<Contact, Size> {
 }
 
 fn empty_channels(listed: Equipment) -> List<Channel> {
-  claim every channel in result {
-    channel.lead is none and channel.is_in(listed.banks) and channel.knows_if_dead(listed)
-  }
+  claim every channel in result { channel.lead is none and channel.knows_if_dead(listed) }
 
   claim result.size == sockets_in(listed.banks) and has_every_socket(result, listed.banks)
-  claim is_in_socket_order(result)
 
   var channels = List<Channel>()
   for index, bank in listed.banks {
-    invariant every channel in channels { channel.socket.bank < index }
-
     channels.append(List.filled_by(bank.sockets, at => {
       socket = Socket { bank: index, number: at + 1 }
       Channel { socket, role: listed.role(socket), lead: none }
