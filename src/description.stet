@@ -3,18 +3,14 @@ import ./decimals { Places }
 import ./equipment {
   Bank, CableSizes, Electrode, Equipment, Group, Kind, Polarity, Socket, Span, Stretch, common_name,
 }
-import ./layout { Axis, Corner, Count, Layout, max_count }
+import ./layout { Axis, Corner, Count, Layout }
+import ./syntax { Problem, Settings, either, problem, read_count }
 
 // The most sockets in all the banks, and the most contacts on all the electrodes.
 const max_total = 8192
 
 // The first thing that's wrong with a description. It has no line if it concerns the whole text.
 pub data Mistake { line: Int?, message: Text }
-
-// What's wrong with the line that's being read.
-data Problem { message: Text }
-
-fn problem(take message: Text) -> Problem { Problem { message } }
 
 spec fn contacts_in(electrodes: [Electrode]) -> Int {
   electrodes.sum(electrode => electrode.layout.rows * electrode.layout.columns)
@@ -35,10 +31,8 @@ pub fn parse(text: Str) -> Equipment {
   claim if succeeds { no_group_has_a_label(result) }
 
   var listed = Equipment {}
-  for index, line in with_plain_line_ends(text.trim_prefix("\u{feff}")).lines() {
-    // A # inside a word, as in G#5, is a slip, and mustn't hide the rest of the line.
-    var words = line.words().list()
-    if words.find_where(word => word.starts_with("#")) is some(comment) { words.truncate(comment) }
+  for index, line in syntax.with_plain_line_ends(text).lines() {
+    words = syntax.words_of(line)
     if words.is_empty() { continue }
     add_statement(edit listed, words[0], words[1..]) catch e {
       fail Mistake { line: index + 1, message: e.message }
@@ -51,18 +45,6 @@ pub fn parse(text: Str) -> Equipment {
   }
 
   listed
-}
-
-// Whatever an editor may show as the end of a line has to end a comment, or the comment would hide
-// the next line.
-fn with_plain_line_ends(text: Str) -> Text {
-  var plain = ""
-  for c in text.replace("\r\n", "\n").chars {
-    is_line_end = c is '\r' | '\u{b}' | '\u{c}' | '\u{85}' | '\u{2028}' | '\u{2029}'
-    plain.push_char(if is_line_end { '\n' } else { c })
-  }
-
-  plain
 }
 
 fn add_statement(edit listed: Equipment, keyword: Str, words: [Str]) {
@@ -105,7 +87,7 @@ fn add_bank(edit listed: Equipment, words: [Str]) {
   }
 
   settings = Settings.read(words[1..], ["sockets"])
-  sockets = settings.count("sockets")
+  sockets = settings.count("sockets", max_total)
   check_total(name, "sockets", listed.banks.sum(bank => bank.sockets) + sockets)
   listed.banks.push(Bank { name, sockets })
 }
@@ -122,7 +104,7 @@ fn add_strip(edit listed: Equipment, words: [Str]) {
   is_reversed = settings.has("first") and settings.choice("first", ["left", "right"]) == 1
   sheet = Layout {
     rows: 1,
-    columns: settings.count("contacts"),
+    columns: settings.count("contacts", max_total),
     first: if is_reversed { :top_right } else { :top_left },
   }
 
@@ -135,8 +117,8 @@ fn add_grid(edit listed: Equipment, words: [Str]) {
   name = read_electrode_name(listed, words)
   settings = Settings.read(words[1..], ["rows", "columns", "first", "along", "snake", "cables"])
   sheet = Layout {
-    rows: settings.count("rows"),
-    columns: settings.count("columns"),
+    rows: settings.count("rows", max_total),
+    columns: settings.count("columns", max_total),
     first: Corner.all[settings.choice("first", Corner.all.map(corner => corner.word))],
     along: Axis.all[settings.choice("along", Axis.all.map(axis => axis.name))],
     snakes: settings.has("snake") and settings.choice("snake", ["yes", "no"]) == 0,
@@ -190,14 +172,6 @@ fn read_cable_sizes(text: Str, contacts: Count) -> CableSizes {
   }
 
   sizes
-}
-
-fn read_count(what: Str, text: Str, most: Count = max_count) -> Count {
-  if text.parse_digits(10) is some(number) and Count.of(number) is some(count) and count <= most {
-    return count
-  }
-
-  fail problem("{what} must be a whole number from 1 to {most.with_commas()}, not '{text}'")
 }
 
 // Names are kept this plain so that labels are safe in any table or analysis program.
@@ -452,41 +426,4 @@ fn without_final_digits(text: Str) -> Str {
 fn find_electrode(listed: Equipment, name: Str) -> Size {
   listed.electrodes.find_where(electrode => electrode.name == name)
     else fail problem("no electrode called '{name}' is listed above")
-}
-
-// The words of the form key=value on one line.
-type Settings { values: Map<Text, Text> }
-
-fn Settings.read(words: [Str], keys: [Str]) -> Settings {
-  var values = Map<Text, Text>()
-  for word in words {
-    (key, some(value)) =
-      word.cut('=') else fail problem("expected key=value, with no spaces, but found '{word}'")
-    if not keys.has(key) {
-      fail problem("expected {either(keys)} before =, not '{key}'")
-    }
-
-    if values.has(key) { fail problem("{key}= is given twice") }
-    values[key] = value
-  }
-
-  Settings { values }
-}
-
-fn Settings.has(self, key: Str) -> Bool { @values.has(key) }
-
-fn Settings.text(self, key: Str) -> Text { @values.get(key) else fail problem("{key}= is missing") }
-
-fn Settings.count(self, key: Str) -> Count { read_count(key, @text(key), max_total) }
-
-// Returns the position of the key's value among the choices.
-fn Settings.choice(self, key: Str, choices: [Str]) -> Size {
-  value = @values.get(key) else fail problem("{key}= is missing, and must be {either(choices)}")
-  choices.find(value) else fail problem("{key} must be {either(choices)}, not '{value}'")
-}
-
-// Lists words as "a, b or c".
-fn either(words: [Str]) -> Text {
-  last = words.size - 1
-  if last == 0 { "{words[0]}" } else { "{words[..last].join(", ")} or {words[last]}" }
 }

@@ -1,0 +1,75 @@
+// How a description is written: its lines, words, numbers and settings. This knows nothing of what
+// they mean.
+import ./layout { Count, max_count }
+
+// What's wrong with the line that's being read.
+pub data Problem { message: Text }
+
+pub fn problem(take message: Text) -> Problem { Problem { message } }
+
+// Whatever an editor may show as the end of a line has to end a comment, or the comment would hide
+// the next line. This also drops a byte-order mark.
+pub fn with_plain_line_ends(text: Str) -> Text {
+  var plain = ""
+  for c in text.trim_prefix("\u{feff}").replace("\r\n", "\n").chars {
+    is_line_end = c is '\r' | '\u{b}' | '\u{c}' | '\u{85}' | '\u{2028}' | '\u{2029}'
+    plain.push_char(if is_line_end { '\n' } else { c })
+  }
+
+  plain
+}
+
+// The words before any comment. A # inside a word, as in G#5, is a slip, and mustn't hide the rest
+// of the line.
+pub fn words_of(line: Str) -> List<Str> {
+  var words = line.words().list()
+  if words.find_where(word => word.starts_with("#")) is some(comment) { words.truncate(comment) }
+  words
+}
+
+pub fn read_count(what: Str, text: Str, most: Count = max_count) -> Count {
+  if text.parse_digits(10) is some(number) and Count.of(number) is some(count) and count <= most {
+    return count
+  }
+
+  fail problem("{what} must be a whole number from 1 to {most.with_commas()}, not '{text}'")
+}
+
+// The words of the form key=value on one line.
+pub type Settings { values: Map<Text, Text> }
+
+pub fn Settings.read(words: [Str], keys: [Str]) -> Settings {
+  var values = Map<Text, Text>()
+  for word in words {
+    (key, some(value)) =
+      word.cut('=') else fail problem("expected key=value, with no spaces, but found '{word}'")
+    if not keys.has(key) {
+      fail problem("expected {either(keys)} before =, not '{key}'")
+    }
+
+    if values.has(key) { fail problem("{key}= is given twice") }
+    values[key] = value
+  }
+
+  Settings { values }
+}
+
+pub fn Settings.has(self, key: Str) -> Bool { @values.has(key) }
+
+pub fn Settings.text(self, key: Str) -> Text {
+  @values.get(key) else fail problem("{key}= is missing")
+}
+
+pub fn Settings.count(self, key: Str, most: Count) -> Count { read_count(key, @text(key), most) }
+
+// Returns the position of the key's value among the choices.
+pub fn Settings.choice(self, key: Str, choices: [Str]) -> Size {
+  value = @values.get(key) else fail problem("{key}= is missing, and must be {either(choices)}")
+  choices.find(value) else fail problem("{key} must be {either(choices)}, not '{value}'")
+}
+
+// Lists words as "a, b or c".
+pub fn either(words: [Str]) -> Text {
+  last = words.size - 1
+  if last == 0 { "{words[0]}" } else { "{words[..last].join(", ")} or {words[last]}" }
+}
