@@ -4,7 +4,7 @@ import ./equipment {
   Bank, CableSizes, Electrode, Equipment, Group, Kind, Polarity, Socket, Span, Stretch, common_name,
 }
 import ./layout { Axis, Corner, Count, Layout }
-import ./syntax { Problem, Settings, either, problem, read_count }
+import ./syntax { Problem, Settings, either, problem, read_count, read_range }
 
 // The most sockets in all the banks, and the most contacts on all the electrodes.
 const max_total = 8192
@@ -101,13 +101,13 @@ fn check_total(name: Str, what: Str, total: Int) {
 fn add_strip(edit listed: Equipment, words: [Str]) {
   name = read_electrode_name(listed, words)
   settings = Settings.read(words[1..], ["contacts", "first", "cables"])
-  is_reversed = settings.has("first") and settings.choice("first", ["left", "right"]) == 1
-  sheet = Layout {
-    rows: 1,
-    columns: settings.count("contacts", max_total),
-    first: if is_reversed { :top_right } else { :top_left },
+  first: Corner = if settings.has("first") {
+    settings.choice("first", [("left", Corner.top_left), ("right", Corner.top_right)])
+  } else {
+    :top_left
   }
 
+  sheet = Layout { rows: 1, columns: settings.count("contacts", max_total), first }
   add_electrode(edit listed, name, :strip, sheet, settings)
 }
 
@@ -119,9 +119,9 @@ fn add_grid(edit listed: Equipment, words: [Str]) {
   sheet = Layout {
     rows: settings.count("rows", max_total),
     columns: settings.count("columns", max_total),
-    first: Corner.all[settings.choice("first", Corner.all.map(corner => corner.word))],
-    along: Axis.all[settings.choice("along", Axis.all.map(axis => axis.name))],
-    snakes: settings.has("snake") and settings.choice("snake", ["yes", "no"]) == 0,
+    first: settings.choice("first", Corner.all.map(corner => (corner.word, corner))),
+    along: settings.choice("along", Axis.all.map(axis => (axis.name, axis))),
+    snakes: settings.has("snake") and settings.choice("snake", [("yes", true), ("no", false)]),
   }
 
   add_electrode(edit listed, name, :grid, sheet, settings)
@@ -321,11 +321,9 @@ fn add_dead(edit listed: Equipment, words: [Str]) {
   }
 
   bank = find_bank(listed, words[0])
+  what = a_socket_of(listed.banks[bank])
   for word in words[1..] {
-    (start, end) = word.cut_text("..")
-    first = read_socket_number(listed.banks[bank], start)
-    last = read_socket_number(listed.banks[bank], end else start)
-    if last < first { fail problem("{word} runs backward") }
+    (first, last) = read_range(word, word, (what, what), listed.banks[bank].sockets)
     for number in first..=last {
       socket = Socket { bank, number }
       if listed.auxes.get(socket) is some(name) { fail dead_aux(listed, name, socket) }
@@ -375,12 +373,11 @@ fn socket_label(listed: Equipment, socket: Socket) -> Text {
 fn read_socket(listed: Equipment, words: [Str]) -> Socket {
   settings = Settings.read(words, ["bank", "socket"])
   bank = find_bank(listed, settings.text("bank"))
-  Socket { bank, number: read_socket_number(listed.banks[bank], settings.text("socket")) }
+  what = a_socket_of(listed.banks[bank])
+  Socket { bank, number: read_count(what, settings.text("socket"), listed.banks[bank].sockets) }
 }
 
-fn read_socket_number(bank: Bank, text: Str) -> Count {
-  read_count("a socket of bank {bank.name}", text, bank.sockets)
-}
+fn a_socket_of(bank: Bank) -> Text { "a socket of bank {bank.name}" }
 
 fn find_bank(listed: Equipment, name: Str) -> Size {
   listed.banks.find_where(bank => bank.name == name)
@@ -396,19 +393,16 @@ fn read_spans(listed: Equipment, words: [Str]) -> List<Span> {
 
 // Reads G5, G5..8, or G for all of an electrode's contacts.
 fn read_span(listed: Equipment, word: Str) -> Span {
-  (start, end) = word.cut_text("..")
-  name = without_final_digits(start)
-  digits = start.trim_prefix(name)
-  if not is_name(name) or (digits.is_empty() and end is not none) {
+  name = without_final_digits(word.cut_text("..").0)
+  numbers = word.trim_prefix(name)
+  if not is_name(name) or numbers.starts_with("..") {
     fail problem("expected contacts, such as G5 or G5..8, not '{word}'")
   }
 
   electrode = find_electrode(listed, name)
-  if digits.is_empty() { return listed.whole_electrode(electrode) }
+  if numbers.is_empty() { return listed.whole_electrode(electrode) }
+  (first, last) = read_range(word, numbers, ("a contact's number", "the end of a range"))
   contacts = listed.electrodes[electrode].layout.contacts()
-  first = read_count("a contact's number", digits)
-  last = read_count("the end of a range", end else digits)
-  if last < first { fail problem("{word} runs backward") }
   if last > contacts {
     fail problem(
       "there's no {name}{last}, as {name} has {contacts.with_noun("contact", "contacts")}"

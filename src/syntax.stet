@@ -35,6 +35,21 @@ pub fn read_count(what: Str, text: Str, most: Count = max_count) -> Count {
   fail problem("{what} must be a whole number from 1 to {most.with_commas()}, not '{text}'")
 }
 
+// Reads `numbers`, which is 5 or 5..8, and returns the first and the last. It's all or the end of
+// `word`. `names` says what a message calls each of the two.
+pub fn read_range(
+  word: Str,
+  numbers: Str,
+  names: (Str, Str),
+  most: Count = max_count,
+) -> (Count, Count) {
+  (start, end) = numbers.cut_text("..")
+  first = read_count(names.0, start, most)
+  last = read_count(names.1, end else start, most)
+  if last < first { fail problem("{word} runs backward") }
+  (first, last)
+}
+
 // The words of the form key=value on one line.
 pub type Settings { values: Map<Text, Text> }
 
@@ -62,10 +77,12 @@ pub fn Settings.text(self, key: Str) -> Text {
 
 pub fn Settings.count(self, key: Str, most: Count) -> Count { read_count(key, @text(key), most) }
 
-// Returns the position of the key's value among the choices.
-pub fn Settings.choice(self, key: Str, choices: [Str]) -> Size {
-  value = @values.get(key) else fail problem("{key}= is missing, and must be {either(choices)}")
-  choices.find(value) else fail problem("{key} must be {either(choices)}, not '{value}'")
+// Takes each word that the key may have, with what it means.
+pub fn Settings.choice<T: Copy>(self, key: Str, choices: [(Str, T)]) -> T {
+  words = choices.map(choice => choice.0)
+  value = @values.get(key) else fail problem("{key}= is missing, and must be {either(words)}")
+  index = words.find(value) else fail problem("{key} must be {either(words)}, not '{value}'")
+  choices[index].1
 }
 
 // Lists words as "a, b or c".
