@@ -1,9 +1,10 @@
 // Reads the text in which staff describe their equipment. README.md gives the format.
 import ./decimals { Places }
 import ./equipment {
-  Bank, CableSizes, Electrode, Equipment, Group, Kind, Polarity, Socket, Span, Stretch, common_name,
+  Bank, CableSizes, Electrode, Equipment, Group, Kind, Polarity, Socket, Span, Stretch,
 }
 import ./layout { Axis, Corner, Count, Layout }
+import ./names
 import ./syntax { Problem, Settings, either, problem, read_count, read_range }
 
 // The most sockets in all the banks, and the most contacts on all the electrodes.
@@ -81,11 +82,7 @@ fn add_statement(edit listed: Equipment, keyword: Str, words: [Str]) {
 }
 
 fn add_bank(edit listed: Equipment, words: [Str]) {
-  name = read_name(words)
-  if listed.banks.any(bank => bank.name.equals_no_case_ascii(name)) {
-    fail problem("there's already a bank called {name}")
-  }
-
+  name = names.read_new(listed, :bank, words)
   settings = Settings.read(words[1..], ["sockets"])
   sockets = settings.count("sockets", max_total)
   check_total(name, "sockets", listed.banks.sum(bank => bank.sockets) + sockets)
@@ -99,7 +96,7 @@ fn check_total(name: Str, what: Str, total: Int) {
 }
 
 fn add_strip(edit listed: Equipment, words: [Str]) {
-  name = read_electrode_name(listed, words)
+  name = names.read_new(listed, :electrode, words)
   settings = Settings.read(words[1..], ["contacts", "first", "cables"])
   first: Corner = if settings.has("first") {
     settings.choice("first", [("left", Corner.top_left), ("right", Corner.top_right)])
@@ -114,7 +111,7 @@ fn add_strip(edit listed: Equipment, words: [Str]) {
 // A grid's corner and direction have no defaults, since a wrong guess would pair the wrong
 // contacts.
 fn add_grid(edit listed: Equipment, words: [Str]) {
-  name = read_electrode_name(listed, words)
+  name = names.read_new(listed, :electrode, words)
   settings = Settings.read(words[1..], ["rows", "columns", "first", "along", "snake", "cables"])
   sheet = Layout {
     rows: settings.count("rows", max_total),
@@ -140,18 +137,7 @@ fn add_electrode(edit listed: Equipment, name: Str, kind: Kind, sheet: Layout, s
   }
 
   added = Electrode { name, kind, layout: sheet, cable_sizes }
-  for _, aux in listed.auxes {
-    if added.has_label(aux) {
-      fail problem("one of {name}'s contacts would have the name of aux {aux}")
-    }
-  }
-
-  for group in listed.groups {
-    if added.has_label(group.name) {
-      fail problem("one of {name}'s contacts would have the name of group {group.name}")
-    }
-  }
-
+  names.check_labels(listed, added)
   listed.electrodes.push(added)
 }
 
@@ -174,55 +160,8 @@ fn read_cable_sizes(text: Str, contacts: Count) -> CableSizes {
   sizes
 }
 
-// Names are kept this plain so that labels are safe in any table or analysis program.
-fn is_name(text: Str) -> Bool {
-  text.bytes.first() is some(initial)
-    and initial.is_letter()
-    and text.bytes.all(byte => byte.is_letter() or byte.is_digit() or byte is '_' | '\'')
-}
-
-fn read_name(words: [Str]) -> Text {
-  name = words.first() else fail problem("a name is missing")
-  if name.contains("=") { fail problem("a name is missing before '{name}'") }
-  if not is_name(name) {
-    fail problem("'{name}' must start with a letter, and have only A to Z, digits, _ and '")
-  }
-
-  name
-}
-
-fn read_electrode_name(listed: Equipment, words: [Str]) -> Text {
-  name = read_name(words)
-  if name.bytes[name.size - 1].is_digit() {
-    fail problem("{name} can't end in a digit, which would run into its contacts' numbers")
-  }
-
-  check_unused(listed, name)
-  name
-}
-
-// Electrodes, groups and the common average share their names, since a recipe's name can hold any.
-fn check_unused(listed: Equipment, name: Str) {
-  if name.equals_no_case_ascii(common_name) {
-    fail problem("{name} is taken, as avg({common_name}) is the average of all the contacts")
-  }
-
-  if listed.electrodes.any(electrode => electrode.name.equals_no_case_ascii(name)) {
-    fail problem("there's already an electrode called {name}")
-  }
-
-  if listed.groups.any(group => group.name.equals_no_case_ascii(name)) {
-    fail problem("there's already a group called {name}")
-  }
-}
-
 fn add_group(edit listed: Equipment, words: [Str]) {
-  name = read_name(words)
-  check_unused(listed, name)
-  if listed.electrodes.any(electrode => electrode.has_label(name)) {
-    fail problem("{name} is a contact, but a group needs a name of its own before its contacts")
-  }
-
+  name = names.read_new(listed, :group, words)
   spans = read_spans(listed, words[1..])
   listed.groups.push(Group { name, spans })
 }
@@ -290,29 +229,11 @@ fn add_plug(edit listed: Equipment, words: [Str]) {
 }
 
 fn add_aux(edit listed: Equipment, words: [Str]) {
-  name = read_aux_name(listed, words)
+  name = names.read_new(listed, :aux, words)
   socket = read_socket(listed, words[1..])
   check_unshared(listed, name, Stretch { start: socket, size: 1 })
   if listed.dead.has(socket) { fail dead_aux(listed, name, socket) }
   listed.auxes[socket] = name
-}
-
-// An aux's name heads a column of each weight table, so it can't be any other column's.
-fn read_aux_name(listed: Equipment, words: [Str]) -> Text {
-  name = read_name(words)
-  if name.lower_ascii() is "recipe" | "divisor" {
-    fail problem("{name} is taken, as it's a column of the weight tables")
-  }
-
-  if listed.auxes.any((_, other) => other.equals_no_case_ascii(name)) {
-    fail problem("there's already an aux called {name}")
-  }
-
-  if listed.electrodes.any(electrode => electrode.has_label(name)) {
-    fail problem("there's already a contact called {name}")
-  }
-
-  name
 }
 
 fn add_dead(edit listed: Equipment, words: [Str]) {
@@ -395,7 +316,7 @@ fn read_spans(listed: Equipment, words: [Str]) -> List<Span> {
 fn read_span(listed: Equipment, word: Str) -> Span {
   name = without_final_digits(word.cut_text("..").0)
   numbers = word.trim_prefix(name)
-  if not is_name(name) or numbers.starts_with("..") {
+  if not names.is_name(name) or numbers.starts_with("..") {
     fail problem("expected contacts, such as G5 or G5..8, not '{word}'")
   }
 
