@@ -1,11 +1,14 @@
-// Reads the text in which staff describe their equipment. README.md gives the format.
+// Reads the text in which staff describe their equipment. README.md gives the format. This module
+// says what each kind of line adds. `syntax` reads the words, and `names` and `clashes` judge
+// whether a name or a socket is already taken.
+import ./clashes
 import ./decimals { Places }
 import ./equipment {
   Bank, CableSizes, Electrode, Equipment, Group, Kind, Polarity, Socket, Span, Stretch,
 }
 import ./layout { Axis, Corner, Count, Layout }
 import ./names
-import ./syntax { Problem, Settings, either, problem, read_count, read_range }
+import ./syntax { Settings, either, problem, read_count, read_range }
 
 // The most sockets in all the banks, and the most contacts on all the electrodes.
 const max_total = 8192
@@ -224,15 +227,15 @@ fn add_plug(edit listed: Equipment, words: [Str]) {
     )
   }
 
-  check_unshared(listed, label, wanted)
+  clashes.check_unshared(listed, label, wanted)
   listed.plugs[cable] = start
 }
 
 fn add_aux(edit listed: Equipment, words: [Str]) {
   name = names.read_new(listed, :aux, words)
   socket = read_socket(listed, words[1..])
-  check_unshared(listed, name, Stretch { start: socket, size: 1 })
-  if listed.dead.has(socket) { fail dead_aux(listed, name, socket) }
+  clashes.check_unshared(listed, name, Stretch { start: socket, size: 1 })
+  clashes.check_not_dead(listed, name, socket)
   listed.auxes[socket] = name
 }
 
@@ -247,47 +250,10 @@ fn add_dead(edit listed: Equipment, words: [Str]) {
     (first, last) = read_range(word, word, (what, what), listed.banks[bank].sockets)
     for number in first..=last {
       socket = Socket { bank, number }
-      if listed.auxes.get(socket) is some(name) { fail dead_aux(listed, name, socket) }
+      clashes.check_no_aux(listed, socket)
       _ = listed.dead.add(socket)
     }
   }
-}
-
-fn dead_aux(listed: Equipment, name: Str, socket: Socket) -> Problem {
-  problem("{name} can't be in {socket_label(listed, socket)}, which is dead")
-}
-
-// Refuses sockets that an earlier line gave to something else.
-fn check_unshared(listed: Equipment, name: Str, wanted: Stretch) {
-  claim if succeeds {
-    every cable, start in listed.plugs {
-      not wanted.has(start) and not cable.covers(start, wanted.start)
-    }
-  }
-
-  claim if succeeds {
-    every socket, _ in listed.auxes { not wanted.has(socket) }
-  }
-
-  for cable, start in listed.plugs {
-    // If two stretches overlap, they do so where the later one starts.
-    socket = Socket { bank: start.bank, number: max(start.number, wanted.start.number) }
-    if wanted.has(socket) and cable.sockets_from(start).has(socket) {
-      fail sharing(listed, name, listed.cable_label(cable), socket)
-    }
-  }
-
-  for socket, other in listed.auxes {
-    if wanted.has(socket) { fail sharing(listed, name, other, socket) }
-  }
-}
-
-fn sharing(listed: Equipment, name: Str, other: Str, socket: Socket) -> Problem {
-  problem("{name} and {other} can't share {socket_label(listed, socket)}")
-}
-
-fn socket_label(listed: Equipment, socket: Socket) -> Text {
-  "socket {socket.number} of bank {listed.banks[socket.bank].name}"
 }
 
 // Reads bank=B socket=17.
