@@ -5,7 +5,7 @@ import ./layout { Count }
 
 pub type Misfit =
   | too_few_sockets(pins: Int, sockets: Int)
-  | cable_too_large(label: Text, pins: Int, largest_bank: Int)
+  | cable_too_large(label: Text, pins: Int, largest_stretch: Int)
   | would_split(pins: Int, sockets: Int)
 
 // Unless every socket is free, the message has to say that it doesn't count everything.
@@ -45,7 +45,7 @@ pub fn place(listed: Equipment, cables: [Cable]) -> Map<Cable, Socket> {
 
   loose = cables.filter(cable => not listed.plugs.has(cable))
   stretches = free_stretches(listed)
-  chosen = choose_stretches(listed, loose, stretches.map(stretch => stretch.size))
+  chosen = fit_or_refuse(listed, loose, stretches.map(stretch => stretch.size))
 
   // A stretch's cables follow each other from its start, in the order of the description.
   var starts = listed.plugs, used = List.filled(stretches.size, 0)
@@ -90,8 +90,8 @@ fn free_stretches(listed: Equipment) -> List<Stretch> {
   stretches
 }
 
-// The index of each cable's stretch. To the fitting, each stretch is a bank of its own.
-fn choose_stretches(listed: Equipment, cables: [Cable], sizes: [Count]) -> List<Size> {
+// The index of each cable's stretch.
+fn fit_or_refuse(listed: Equipment, cables: [Cable], sizes: [Count]) -> List<Size> {
   pins = cables.sum(cable => cable.pins)
   sockets = sizes.sum()
   if pins > sockets { fail Misfit.too_few_sockets(pins, sockets) }
@@ -101,7 +101,7 @@ fn choose_stretches(listed: Equipment, cables: [Cable], sizes: [Count]) -> List<
   }
 
   // A description with only free sockets has to keep the chart that it has always had.
-  order: fitting.Order = if listed.is_all_free() { :largest_cable } else { :smallest_bank }
-  fitting.choose_banks(cables.map(cable => cable.pins), sizes, order)
+  order: fitting.Order = if listed.is_all_free() { :largest_cable } else { :smallest_stretch }
+  fitting.choose_stretches(cables.map(cable => cable.pins), sizes, order)
     else fail Misfit.would_split(pins, sockets)
 }

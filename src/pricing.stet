@@ -1,29 +1,32 @@
 // Shows that cables can't fit, without trying to arrange them. Give each size of cable any price.
-// If the cables are worth more than the banks would be, each with its best load, there's no fit.
+// If the cables are worth more than the stretches would be, each with its best load, there's no
+// fit.
 part pricing_proof
 
 import ./layout { Count }
 
-// How many cables, or banks, of one size haven't been used yet.
+// How many cables, or stretches, of one size haven't been used yet.
 pub data Stock { size: Count, left: Int }
 
-// What one bank holds. `bank` is an index into the banks' stocks, and `counts` follows the cables'.
-spec data Load { bank: Int, counts: List<Int> }
+// What one stretch holds. `stretch` is an index into the stretches' stocks, and `counts` follows
+// the cables'.
+spec data Load { stretch: Int, counts: List<Int> }
 
 spec fn Load.count(self, index: Int) -> Int { @counts.get(index) else 0 }
 
-// Each bank's load fits in it, every cable is in a load, and there are enough banks of each size.
-spec fn is_fit(loads: [Load], cables: [Stock], banks: [Stock]) -> Bool {
+// Each stretch's load fits in it, every cable is in a load, and there are enough stretches of each
+// size.
+spec fn is_fit(loads: [Load], cables: [Stock], stretches: [Stock]) -> Bool {
   (every load in loads {
-    0 <= load.bank < banks.size
+    0 <= load.stretch < stretches.size
       and (every index in 0..cables.size { load.count(index) >= 0 })
-      and load.pins(cables, cables.size) <= banks[load.bank].size
+      and load.pins(cables, cables.size) <= stretches[load.stretch].size
   })
     and (every index in 0..cables.size {
       loads.sum(load => load.count(index)) == cables[index].left
     })
-    and (every index in 0..banks.size {
-      loads.count(load => load.bank == index) <= banks[index].left
+    and (every index in 0..stretches.size {
+      loads.count(load => load.stretch == index) <= stretches[index].left
     })
 }
 
@@ -32,38 +35,40 @@ spec fn Load.pins(self, cables: [Stock], n: Int) -> Int {
   if 0 < n <= cables.size { @pins(cables, n - 1) + @count(n - 1) * cables[n - 1].size } else { 0 }
 }
 
-pub fn rules_out(prices: [Int], cables: [Stock], banks: [Stock]) -> Bool {
+pub fn rules_out(prices: [Int], cables: [Stock], stretches: [Stock]) -> Bool {
   require prices.size == cables.size
 
   // Whatever the prices are, cables that can fit are never ruled out.
   claim if result {
-    every loads: List<Load> { not is_fit(loads, cables, banks) }
+    every loads: List<Load> { not is_fit(loads, cables, stretches) }
   }
 
-  best = best_worths(prices, cables, largest_left(banks))
-  var cables_worth = 0, banks_worth = 0
+  best = best_worths(prices, cables, largest_left(stretches))
+  var cables_worth = 0, stretches_worth = 0
   for index, cable in cables { cables_worth += cable.left * prices[index] }
-  for index, bank in banks {
-    invariant banks_worth == worth_of_banks(best[cables.size], banks, index)
+  for index, stretch in stretches {
+    invariant stretches_worth == worth_of_stretches(best[cables.size], stretches, index)
 
-    if bank.left > 0 { banks_worth += bank.left * best[cables.size][bank.size] }
+    if stretch.left > 0 {
+      stretches_worth += stretch.left * best[cables.size][stretch.size]
+    }
   }
 
   prove every loads: List<Load> {
-    if is_fit(loads, cables, banks) { cables_worth <= banks_worth }
+    if is_fit(loads, cables, stretches) { cables_worth <= stretches_worth }
   } by {
-    fit_is_affordable(loads, best, prices, cables, banks)
+    fit_is_affordable(loads, best, prices, cables, stretches)
   }
 
-  cables_worth > banks_worth
+  cables_worth > stretches_worth
 }
 
-pub fn largest_left(banks: [Stock]) -> Size {
-  claim every bank in banks { bank.left <= 0 or bank.size <= result }
+pub fn largest_left(stretches: [Stock]) -> Size {
+  claim every stretch in stretches { stretch.left <= 0 or stretch.size <= result }
 
   var largest: Size = 0
-  for bank in banks {
-    if bank.left > 0 { largest = max(largest, bank.size) }
+  for stretch in stretches {
+    if stretch.left > 0 { largest = max(largest, stretch.size) }
   }
 
   largest
@@ -92,7 +97,7 @@ fn next_row(row: [Int], cable: Stock, price: Int) -> List<Int> {
   next
 }
 
-// How many cables of each size are in a bank's best load. `best` comes from `best_worths`.
+// How many cables of each size are in a stretch's best load. `best` comes from `best_worths`.
 pub fn best_load(best: [List<Int>], prices: [Int], cables: [Stock], sockets: Int) -> List<Int> {
   var counts = List.filled(cables.size, 0), room = sockets
   for index, cable in reverse cables {

@@ -3,18 +3,18 @@ pub fn stocks(counts: [(Int, Count)]) -> List<Stock> {
   counts.map(((left, size)) => Stock { size, left })
 }
 
-test "prices rule out cables that are worth more than the banks can hold, and no others" {
-  // A bank of 32 holds a 20 or two 14s, but not one of each.
-  banks = stocks([(0, 64), (3, 32)])
-  expect rules_out([2, 1], stocks([(2, 20), (3, 14)]), banks)
-  expect not rules_out([2, 1], stocks([(2, 20), (2, 14)]), banks)
-  expect not rules_out([20, 14], stocks([(2, 20), (3, 14)]), banks)
+test "prices rule out cables that are worth more than the stretches can hold, and no others" {
+  // A stretch of 32 holds a 20 or two 14s, but not one of each.
+  stretches = stocks([(0, 64), (3, 32)])
+  expect rules_out([2, 1], stocks([(2, 20), (3, 14)]), stretches)
+  expect not rules_out([2, 1], stocks([(2, 20), (2, 14)]), stretches)
+  expect not rules_out([20, 14], stocks([(2, 20), (3, 14)]), stretches)
 }
 
 type Few = Int where 0 <= it <= 4
 type Small = Int where 1 <= it <= 12
 
-test "a bank's best load is as good as any that it can hold" (kinds: [(Few, Small, u8); 3]) {
+test "a stretch's best load is as good as any that it can hold" (kinds: [(Few, Small, u8); 3]) {
   cables = kinds.map(((left, size, _)) => Stock { size, left })
   prices = kinds.map(kind => Int(kind.2))
   sizes = cables.map(cable => Int(cable.size))

@@ -1,5 +1,5 @@
 // Why `rules_out` is right. In a fit, the cables are worth what the loads are, and no load is worth
-// more than its bank's best. Each `n` here limits a total to the first n sizes.
+// more than its stretch's best. Each `n` here limits a total to the first n sizes.
 part of pricing
 
 spec fn Load.worth(self, prices: [Int], n: Int) -> Int {
@@ -11,11 +11,11 @@ spec fn worth_of_cables(prices: [Int], cables: [Stock], n: Int) -> Int {
   worth_of_cables(prices, cables, n - 1) + cables[n - 1].left * prices[n - 1]
 }
 
-spec fn worth_of_banks(best: [Int], banks: [Stock], n: Int) -> Int {
-  if not (0 < n <= banks.size) { return 0 }
-  bank = banks[n - 1]
-  worth_of_banks(best, banks, n - 1)
-    + if bank.left > 0 { bank.left * (best.get(bank.size) else 0) } else { 0 }
+spec fn worth_of_stretches(best: [Int], stretches: [Stock], n: Int) -> Int {
+  if not (0 < n <= stretches.size) { return 0 }
+  stretch = stretches[n - 1]
+  worth_of_stretches(best, stretches, n - 1)
+    + if stretch.left > 0 { stretch.left * (best.get(stretch.size) else 0) } else { 0 }
 }
 
 // Whether `next` allows for adding this many pins, of this worth, to anything in `row`.
@@ -80,30 +80,32 @@ proof fn loads_are_worth_the_cables(loads: [Load], prices: [Int], cables: [Stock
   }
 }
 
-spec fn Load.bound(self, best: [Int], banks: [Stock], n: Int) -> Int {
-  if 0 <= @bank < min(n, banks.size) { best.get(banks[@bank].size) else 0 } else { 0 }
+spec fn Load.bound(self, best: [Int], stretches: [Stock], n: Int) -> Int {
+  if 0 <= @stretch < min(n, stretches.size) { best.get(stretches[@stretch].size) else 0 } else { 0 }
 }
 
-proof fn one_more_bank(loads: [Load], best: [Int], banks: [Stock], n: Int) {
-  require 0 < n <= banks.size
-  claim loads.sum(load => load.bound(best, banks, n))
-    == loads.sum(load => load.bound(best, banks, n - 1))
-      + loads.count(load => load.bank == n - 1) * (best.get(banks[n - 1].size) else 0)
+proof fn one_more_stretch(loads: [Load], best: [Int], stretches: [Stock], n: Int) {
+  require 0 < n <= stretches.size
+  claim loads.sum(load => load.bound(best, stretches, n))
+    == loads.sum(load => load.bound(best, stretches, n - 1))
+      + loads.count(load => load.stretch == n - 1) * (best.get(stretches[n - 1].size) else 0)
 
-  if loads.size > 0 { one_more_bank(loads[..loads.size - 1], best, banks, n) }
+  if loads.size > 0 {
+    one_more_stretch(loads[..loads.size - 1], best, stretches, n)
+  }
 }
 
-proof fn bounds_are_within_the_banks(loads: [Load], best: [Int], banks: [Stock], n: Int) {
-  require 0 <= n <= banks.size, every worth in best { worth >= 0 }
-  require every index in 0..banks.size {
-    loads.count(load => load.bank == index) <= banks[index].left
+proof fn bounds_are_within_the_stretches(loads: [Load], best: [Int], stretches: [Stock], n: Int) {
+  require 0 <= n <= stretches.size, every worth in best { worth >= 0 }
+  require every index in 0..stretches.size {
+    loads.count(load => load.stretch == index) <= stretches[index].left
   }
 
-  claim loads.sum(load => load.bound(best, banks, n)) <= worth_of_banks(best, banks, n)
+  claim loads.sum(load => load.bound(best, stretches, n)) <= worth_of_stretches(best, stretches, n)
 
   if n > 0 {
-    bounds_are_within_the_banks(loads, best, banks, n - 1)
-    one_more_bank(loads, best, banks, n)
+    bounds_are_within_the_stretches(loads, best, stretches, n - 1)
+    one_more_stretch(loads, best, stretches, n)
   }
 }
 
@@ -112,20 +114,20 @@ proof fn fit_is_affordable(
   best: [List<Int>],
   prices: [Int],
   cables: [Stock],
-  banks: [Stock],
+  stretches: [Stock],
 ) {
-  require is_fit(loads, cables, banks), are_bounds(best, prices, cables)
-  require every bank in banks { bank.left <= 0 or bank.size < best[cables.size].size }
+  require is_fit(loads, cables, stretches), are_bounds(best, prices, cables)
+  require every stretch in stretches { stretch.left <= 0 or stretch.size < best[cables.size].size }
   claim worth_of_cables(prices, cables, cables.size)
-    <= worth_of_banks(best[cables.size], banks, banks.size)
+    <= worth_of_stretches(best[cables.size], stretches, stretches.size)
 
   last = best[cables.size]
   prove every load in loads {
-    load.worth(prices, cables.size) <= load.bound(last, banks, banks.size)
+    load.worth(prices, cables.size) <= load.bound(last, stretches, stretches.size)
   } by {
-    load_is_bounded(load, best, prices, cables, cables.size, banks[load.bank].size)
+    load_is_bounded(load, best, prices, cables, cables.size, stretches[load.stretch].size)
   }
 
   loads_are_worth_the_cables(loads, prices, cables, cables.size)
-  bounds_are_within_the_banks(loads, last, banks, banks.size)
+  bounds_are_within_the_stretches(loads, last, stretches, stretches.size)
 }

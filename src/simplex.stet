@@ -1,5 +1,5 @@
 // Looks for prices that rule out a fit. It solves an easier problem, a linear program: plug in as
-// many pins as possible, if a bank may take fractions of several loads. If even that leaves some
+// many pins as possible, if a stretch may take fractions of several loads. If even that leaves some
 // out, its dual solution gives such prices (Gilmore and Gomory, 1961).
 //
 // This only proposes, and `pricing.rules_out` decides in whole numbers. So a rounding error here
@@ -12,7 +12,7 @@ const price_of_a_pin = 1_000_000_000
 // Anything smaller is taken for a rounding error.
 const tolerance = 0.000_001
 
-// Each size of cable is a constraint, and then each size of bank.
+// Each size of cable is a constraint, and then each size of stretch.
 type Tableau {
   inverse: List<List<F64>>,  // The inverse of the basis.
   amounts: List<F64>,        // How much is used of each column in the basis.
@@ -22,12 +22,12 @@ type Tableau {
 // How much of each stock a load takes, and how many more pins go in for each one that's used.
 data Column { takes: List<Int>, gain: F64 }
 
-pub fn propose_prices(cables: [Stock], banks: [Stock]) -> List<Int> {
-  var tableau = Tableau(cables + banks)
+pub fn propose_prices(cables: [Stock], stretches: [Stock]) -> List<Int> {
+  var tableau = Tableau(cables + stretches)
 
   // It needs a few pivots for each constraint. The limit is in case rounding makes it cycle.
   for _ in 0..50 * tableau.duals.size {
-    column = tableau.slack_column() else tableau.load_column(cables, banks) else break
+    column = tableau.slack_column() else tableau.load_column(cables, stretches) else break
     if not tableau.pivot(column) { break }
   }
 
@@ -65,13 +65,13 @@ fn Tableau.slack_column(self) -> Column? {
 }
 
 // The load that gains most, if any gains.
-fn Tableau.load_column(self, cables: [Stock], banks: [Stock]) -> Column? {
+fn Tableau.load_column(self, cables: [Stock], stretches: [Stock]) -> Column? {
   prices = @prices(cables)
-  best = pricing.best_worths(prices, cables, pricing.largest_left(banks))
+  best = pricing.best_worths(prices, cables, pricing.largest_left(stretches))
   var chosen: Size? = none, most = tolerance
-  for index, bank in banks {
-    if bank.left == 0 { continue }
-    gain = F64(best[cables.size][bank.size]) / F64(price_of_a_pin) - @duals[cables.size + index]
+  for index, stretch in stretches {
+    if stretch.left == 0 { continue }
+    gain = F64(best[cables.size][stretch.size]) / F64(price_of_a_pin) - @duals[cables.size + index]
     if gain > most {
       chosen = index
       most = gain
@@ -79,8 +79,8 @@ fn Tableau.load_column(self, cables: [Stock], banks: [Stock]) -> Column? {
   }
 
   index = try chosen
-  load = pricing.best_load(best, prices, cables, banks[index].size)
-  Column { takes: load + one_at(index, banks.size), gain: most }
+  load = pricing.best_load(best, prices, cables, stretches[index].size)
+  Column { takes: load + one_at(index, stretches.size), gain: most }
 }
 
 // Brings a column into the basis. Returns false if none can leave, which only rounding can cause.
