@@ -4,8 +4,10 @@ import ./layout { Count }
 import ./pricing { Stock }
 import ./simplex
 
-// What the search settles first. Both orders find a fit if there is one, but not always the same.
-// Going by the smallest stretch is much quicker when the stretches have many different sizes.
+// What the search settles first. Both orders find a fit if there is one, but not always the same
+// one, and people have plugged their cables in by both. So both have to stay: a description whose
+// sockets are all free has always gone by the largest cable, and any other by the smallest stretch,
+// which is much quicker when the stretches have many different sizes.
 pub type Order = largest_cable | smallest_stretch
 
 // Most searches end sooner than prices could be worked out, so each gets some steps without them.
@@ -20,16 +22,12 @@ type OutOfSteps {}
 
 // Takes each cable's pins and each stretch's sockets, and returns the index of each cable's
 // stretch. Returns none only if there's no way to fit them all.
-pub fn choose_stretches(
-  cables: [Count],
-  stretches: [Count],
-  order: Order = :largest_cable,
-) -> List<Size>? {
+pub fn choose_stretches(cables: [Count], stretches: [Count], order: Order) -> List<Size>? {
   claim if result is some(chosen) {
     chosen.size == cables.size and every stretch in chosen { stretch < stretches.size }
   }
 
-  first_fit(cables, stretches) else rearrange(cables, stretches, order, :plain(plain_steps))
+  first_fit(cables, stretches) else rearrange(cables, stretches, order, plain_steps)
 }
 
 // Each cable goes in the first stretch that has room, so one that's added last moves no other.
@@ -46,19 +44,18 @@ fn first_fit(cables: [Count], stretches: [Count]) -> List<Size>? {
 
 // The search decides how many cables of each size a stretch gets. Cables of one size then go to
 // those stretches in order, which keeps an electrode's cables together as far as the sizes allow.
-fn rearrange(
-  cables: [Count],
-  stretches: [Count],
-  order: Order,
-  take pruning: Pruning,
-) -> List<Size>? {
+// `steps` is how long it may search without prices.
+fn rearrange(cables: [Count], stretches: [Count], order: Order, steps: Int) -> List<Size>? {
   claim if result is some(chosen) {
     chosen.size == cables.size and every stretch in chosen { stretch < stretches.size }
   }
 
-  var search = Search { order, pruning, cables: stock_of(cables), stretches: stock_of(stretches) }
+  var search = Search(cables, stretches, order, :plain(steps))
   has_fit = search.fill_remaining_stretches() catch OutOfSteps(_) {
-    return rearrange(cables, stretches, order, :priced(none))
+    // It stopped partway, below early choices that prices may rule out. So a new search starts from
+    // the beginning.
+    search = Search(cables, stretches, order, :priced(none))
+    search.fill_remaining_stretches() catch OutOfSteps(_) { panic("a priced search has no limit") }
   }
 
   if not has_fit { return none }
@@ -94,6 +91,10 @@ type Search {
   stretches: List<Stock>,
   dead_ends: Set<List<Int>> = Set(),
   quotas: List<Quota> = [],
+}
+
+fn Search.new(cables: [Count], stretches: [Count], order: Order, take pruning: Pruning) -> Search {
+  Search { order, pruning, cables: stock_of(cables), stretches: stock_of(stretches) }
 }
 
 // Returns true if the remaining cables fit in the remaining stretches, and then adds those

@@ -1,16 +1,16 @@
 import random
 
 test "each cable goes in the first stretch that has room" {
-  expect choose_stretches([16, 10, 8, 6], [32, 32]) == [0, 0, 1, 0]
+  expect choose_stretches([16, 10, 8, 6], [32, 32], each(Order.all)) == [0, 0, 1, 0]
 }
 
 test "a cable isn't split to use the last sockets of two stretches" {
-  expect choose_stretches([6, 6, 4], [8, 8]) is none
+  expect choose_stretches([6, 6, 4], [8, 8], each(Order.all)) is none
 }
 
 test "cables are rearranged if they don't fit in the order they're listed" {
-  expect choose_stretches([4, 4, 6, 6], [10, 10]) == [0, 1, 0, 1]
-  expect choose_stretches([4, 8], [8, 4]) == [1, 0]
+  expect choose_stretches([4, 4, 6, 6], [10, 10], :largest_cable) == [0, 1, 0, 1]
+  expect choose_stretches([4, 8], [8, 4], each(Order.all)) == [1, 0]
 }
 
 test "a fit is found where taking the largest cable first fails" {
@@ -129,7 +129,7 @@ test "the search chooses the arrangements that it always has, with or without pr
   var rng = random.new(3), fits = 0, checksum = 0
   for _ in 0..500 {
     (cables, stretches) = crowded_amplifier(edit rng)
-    chosen = rearrange(cables, stretches, order, :plain(steps)) else continue
+    chosen = rearrange(cables, stretches, order, steps) else continue
     fits += 1
     for stretch in chosen { checksum = (checksum * 31 + stretch) % 1_000_000_007 }
   }
@@ -147,6 +147,6 @@ test "prices never change the search's answer" (pins: Cables, stretch_count: Str
   var rng = random.new(seed)
   share = cables.sum() / stretch_count
   stretches: List<Count> = List.filled_by(stretch_count, _ => max(1, share - 2 + rng.below(7)))
-  expect rearrange(cables, stretches, order, :priced(none))
-    == rearrange(cables, stretches, order, :plain(Int.max_value()))
+  expect rearrange(cables, stretches, order, steps: 0)
+    == rearrange(cables, stretches, order, steps: Int.max_value())
 }

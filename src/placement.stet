@@ -100,7 +100,7 @@ fn fit_or_refuse(listed: Equipment, cables: [Cable], sizes: [Count]) -> List<Siz
     fail Misfit.cable_too_large(listed.cable_label(cable), cable.pins, largest)
   }
 
-  // A description with only free sockets has to keep the chart that it has always had.
+  // Changing this choice would move cables that are already plugged in, as `Order` explains.
   order: fitting.Order = if listed.is_all_free() { :largest_cable } else { :smallest_stretch }
   fitting.choose_stretches(cables.map(cable => cable.pins), sizes, order)
     else fail Misfit.would_split(pins, sockets)
