@@ -38,7 +38,7 @@ fn read_wiring(file: cli.File) -> wiring.Wiring {
   }
 
   wiring.connect(listed) catch misfit {
-    fail Failure.bad_description("{file.text()}: {misfit.message(listed.is_all_free())}")
+    fail Failure.bad_description("{file.text()}: {misfit.message()}")
   }
 }
 

@@ -3,21 +3,33 @@ import ./equipment { Cable, Equipment, Socket, Stretch }
 import ./fitting
 import ./layout { Count }
 
-pub type Misfit =
+// Why the cables with no plug line don't fit. The numbers count only those cables and the free
+// sockets, which the message has to say unless every socket is free.
+pub data Misfit { reason: Reason, is_all_free: Bool }
+
+pub type Reason =
   | too_few_sockets(pins: Int, sockets: Int)
   | cable_too_large(label: Text, pins: Int, largest_stretch: Int)
   | would_split(pins: Int, sockets: Int)
 
-// Unless every socket is free, the message has to say that it doesn't count everything.
-pub fn Misfit.message(self, is_all_free: Bool) -> Text {
+pub fn Misfit.message(self) -> Text {
+  if @is_all_free { @reason.about_whole_banks() } else { @reason.about_free_sockets() }
+}
+
+fn Reason.about_whole_banks(self) -> Text {
   match self {
-    :too_few_sockets(pins, sockets) if is_all_free =>
+    :too_few_sockets(pins, sockets) =>
       "the cables need {pins} sockets, but the banks have only {sockets}"
-    :too_few_sockets(pins, sockets) => "the cables with no plug line need {pins.with_noun("socket", "sockets")}, but the banks have only {sockets} free"
-    :cable_too_large(label, pins, largest) if is_all_free =>
+    :cable_too_large(label, pins, largest) =>
       "cable {label} has {pins} pins, but no bank has more than {largest} sockets"
+    :would_split(pins, sockets) => "the cables need {pins} of the {sockets} sockets, but can't all fit unless one is split between banks"
+  }
+}
+
+fn Reason.about_free_sockets(self) -> Text {
+  match self {
+    :too_few_sockets(pins, sockets) => "the cables with no plug line need {pins.with_noun("socket", "sockets")}, but the banks have only {sockets} free"
     :cable_too_large(label, pins, largest) => "cable {label} has {pins} pins, but no bank has more than {largest.with_noun("free socket", "free sockets")} in a row"
-    :would_split(pins, sockets) if is_all_free => "the cables need {pins} of the {sockets} sockets, but can't all fit unless one is split between banks"
     :would_split(pins, sockets) => "the cables with no plug line need {pins} of the {sockets} free sockets, but can't all fit unless one is split"
   }
 }
@@ -92,16 +104,21 @@ fn free_stretches(listed: Equipment) -> List<Stretch> {
 
 // The index of each cable's stretch.
 fn fit_or_refuse(listed: Equipment, cables: [Cable], sizes: [Count]) -> List<Size> {
+  is_all_free = listed.is_all_free()
   pins = cables.sum(cable => cable.pins)
   sockets = sizes.sum()
-  if pins > sockets { fail Misfit.too_few_sockets(pins, sockets) }
+  if pins > sockets {
+    fail Misfit { reason: :too_few_sockets(pins, sockets), is_all_free }
+  }
+
   if sizes.max() is some(largest)
       and cables.first_where(cable => cable.pins > largest) is some(cable) {
-    fail Misfit.cable_too_large(listed.cable_label(cable), cable.pins, largest)
+    label = listed.cable_label(cable)
+    fail Misfit { reason: :cable_too_large(label, cable.pins, largest), is_all_free }
   }
 
   // Changing this choice would move cables that are already plugged in, as `Order` explains.
-  order: fitting.Order = if listed.is_all_free() { :largest_cable } else { :smallest_stretch }
+  order: fitting.Order = if is_all_free { :largest_cable } else { :smallest_stretch }
   fitting.choose_stretches(cables.map(cable => cable.pins), sizes, order)
-    else fail Misfit.would_split(pins, sockets)
+    else fail Misfit { reason: :would_split(pins, sockets), is_all_free }
 }

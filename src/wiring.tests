@@ -1,4 +1,5 @@
 import ./description
+import ./placement { Misfit }
 
 // Each channel as a bank, a socket and a contact, with * for a spare pin and - for an empty socket.
 fn sockets_of(text: Str) -> Text {
@@ -29,15 +30,27 @@ test "spare pins take up sockets" {
 
 test "says why the cables don't fit" {
   banks = "bank A sockets=8\nbank B sockets=8\n"
-  expect sockets_of("{banks}strip S contacts=17 cables=4") fails :too_few_sockets(20, 16)
-  expect sockets_of("{banks}strip S contacts=11 cables=2,9") fails :cable_too_large("S/2", 9, 8)
-  expect sockets_of("{banks}strip S contacts=15 cables=5") fails :would_split(15, 16)
+  expect sockets_of("{banks}strip S contacts=17 cables=4") fails Misfit {
+    reason: :too_few_sockets(20, 16),
+    ..,
+  }
+
+  expect sockets_of("{banks}strip S contacts=11 cables=2,9") fails Misfit {
+    reason: :cable_too_large("S/2", 9, 8),
+    ..,
+  }
+
+  expect sockets_of("{banks}strip S contacts=15 cables=5") fails Misfit {
+    reason: :would_split(15, 16),
+    ..,
+  }
 }
 
 test "a wildly mistyped size is refused at once" {
-  expect sockets_of(
-    "bank A sockets=8\nstrip S contacts=1 cables=2000000000"
-  ) fails :too_few_sockets(2_000_000_000, 8)
+  expect sockets_of("bank A sockets=8\nstrip S contacts=1 cables=2000000000") fails Misfit {
+    reason: :too_few_sockets(2_000_000_000, 8),
+    ..,
+  }
 }
 
 test "an unplugged cable takes no sockets" {
