@@ -1,4 +1,4 @@
-import ./description
+import ./wiring { wire }
 
 // All the text that's drawn, in order.
 fn labels(picture: Str) -> Text {
@@ -10,7 +10,7 @@ fn labels(picture: Str) -> Text {
 
 test "each socket shows its number, what's in it and its channel" {
   text = "bank A sockets=1\nbank B sockets=4\nstrip S contacts=2 cables=3\nfaulty S2"
-  picture = svg(wiring.connect(description.parse(text)))
+  picture = svg(wire(text))
   expect labels(picture).starts_with(
     "Bank A|1 socket, from channel 1|1|empty|ch 1|"
       + "Bank B|4 sockets, from channel 2|S/1|1|S1|ch 2|2|S2|ch 3|3|spare|ch 4|4|empty|ch 5|"
@@ -28,7 +28,7 @@ test "aux, dead and held sockets are named, and the key explains each kind once"
     aux dead bank=A socket=5
     aux ECG bank=A socket=6
     """
-  words = labels(svg(wiring.connect(description.parse(text))))
+  words = labels(svg(wire(text)))
   expect words.starts_with(
     "Bank A|7 sockets, from channel 1|for S/1|1|held|ch 1|2|held|ch 2|3|dead|ch 3|"
       + "for S/1|4|held|ch 4|aux|5|dead|ch 5|aux|6|ECG|ch 6|7|empty|ch 7|"

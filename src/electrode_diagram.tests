@@ -1,8 +1,4 @@
-import ./description
-
-fn draw(lines: Str) -> Text {
-  svg(wiring.connect(description.parse("bank A sockets=8\n{lines}")))
-}
+import ./wiring { wire_in_one_bank }
 
 // The text that's drawn at a point, whose coordinates are within its electrode.
 fn text_at(picture: Str, x: Int, y: Int) -> Str {
@@ -12,9 +8,13 @@ fn text_at(picture: Str, x: Int, y: Int) -> Str {
 }
 
 test "a contact is drawn in its place, with its number and channel" {
-  picture = draw(
-    "strip S contacts=2 cables=1\nunplugged S/1 S/2\ngrid G rows=2 columns=3 first=bottom-right along=columns cables=2\nunplugged G/1"
-  )
+  picture = svg(wire_in_one_bank("""
+    strip S contacts=2 cables=1
+    unplugged S/1 S/2
+    grid G rows=2 columns=3 first=bottom-right along=columns cables=2
+    unplugged G/1
+    """))
+
   expect text_at(picture, 164, 99) == "1" and text_at(picture, 164, 112) == "no ch"
   expect text_at(picture, 100, 99) == "3" and text_at(picture, 100, 112) == "ch 1"
   expect text_at(picture, 36, 99) == "5" and text_at(picture, 36, 112) == "ch 3"
@@ -22,17 +22,17 @@ test "a contact is drawn in its place, with its number and channel" {
 }
 
 test "a faulty contact is red, and no line leads to it" {
-  picture = draw("strip S contacts=4\nfaulty S2")
+  picture = svg(wire_in_one_bank("strip S contacts=4\nfaulty S2"))
   expect picture.count(faulty_red) == 1 and picture.count("<line") == 1
 }
 
 test "a heading says how the electrode is numbered" {
-  picture = draw("""
+  picture = svg(wire_in_one_bank("""
     strip S contacts=1
     strip T contacts=2 first=right
     grid G rows=1 columns=3 first=bottom-right along=columns snake=yes
     grid H rows=2 columns=1 first=top-left along=rows
-    """)
+    """))
 
   headings = picture.lines().filter(line => line.starts_with("<text x='0' y='34'"))
   expect headings.map(line => text_at(line, 0, 34)) == [

@@ -1,7 +1,9 @@
 // Checks the files against the plain model in model.tests.
 import csv
-import ./description
+import ./description { Mistake }
 import ./model { Disc, Seat, Team, Ward, span }
+import ./placement { Misfit }
+import ./wiring { wire }
 
 // Files are looked up by name, since that's how a user tells them apart.
 pub fn contents(wired: Wiring, name: Str) -> Text {
@@ -125,8 +127,7 @@ pub data Trial { ward: Ward, wired: Wiring, channels: List<ChannelRow>, seats: L
 // takes only the loose cables' places from the program, and from the table that the user gets.
 pub fn trial(seed: u64) -> Trial? {
   ward = model.random_ward(seed)
-  listed = description.parse(ward.text)
-  wired = wiring.connect(listed) catch _ {
+  wired = wire(ward.text) catch Misfit(_) {
     expect not ward.can_fit()
     return none
   }
@@ -162,7 +163,7 @@ test "the weight tables agree with the model" (seed: u64) {
 test "each row in decimals is the whole numbers' row divided, and adds up to zero" (seed: u64) {
   Trial { ward, wired, .. } = trial(seed) else return
   (text, places) = ward.text_with_decimals(seed)
-  divided = wiring.connect(description.parse(text))
+  divided = wire(text)
   for table in ["bipolar", "common-average", "electrode-average", "group-average"] {
     whole = csv.rows(contents(wired, "weights-{table}.csv"), ',')
     rows = contents(divided, "weights-{table}.csv").lines().map(line => line.split(',').list())
@@ -242,8 +243,7 @@ test "the plug chart agrees with the model" (seed: u64) {
 
 // Every label and recipe's name in the weight tables. It's empty if the description is refused.
 fn signal_names(text: Str) -> List<Text> {
-  listed = description.parse(text) catch _ { return [] }
-  wired = wiring.connect(listed)
+  wired = wire(text) catch Mistake(_) { return [] }
   tables = File.all
     .filter(file => file.file_name.starts_with("weights-"))
     .map(file => csv.rows(contents(wired, file.file_name), ','))
@@ -272,7 +272,6 @@ test "a damaged description is refused or used, and never crashes" (position: u1
   var input = copy example
   index = Int(position) % input.size
   if byte is some(replacement) { input[index] = replacement } else { input.truncate(index) }
-  listed = description.parse(input.utf8_lossy()) catch _ { return }
-  wired = wiring.connect(listed) catch _ { return }
+  wired = wire(input.utf8_lossy()) catch _ { return }
   for file in File.all { expect contents(wired, file.file_name).ends_with("\n") }
 }

@@ -1,6 +1,4 @@
-import ./description
-
-fn wire(text: Str) -> Wiring { wiring.connect(description.parse(text)) }
+import ./wiring { wire }
 
 test "the channel table has a row for every socket" {
   wired = wire("""

@@ -1,18 +1,23 @@
 import ./description
 import ./placement { Misfit }
 
+// Every test that needs a wiring makes it from a description, with one of these two.
+pub fn wire(text: Str) -> Wiring { connect(description.parse(text)) }
+
+pub fn wire_in_one_bank(lines: Str) -> Wiring { wire("bank A sockets=8\n{lines}") }
+
 // Each channel as a bank, a socket and a contact, with * for a spare pin and - for an empty socket.
 fn sockets_of(text: Str) -> Text {
-  wired = connect(description.parse(text))
+  wired = wire(text)
   var sockets = List<Text>()
   for channel in wired.channels {
-    held = match channel.lead {
+    shown = match channel.lead {
       some(Lead { contact: some(contact), .. }) => wired.equipment.label(contact)
       some(_) => "*"
       none => "-"
     }
 
-    sockets.push("{wired.equipment.banks[channel.socket.bank].name}{channel.socket.number}:{held}")
+    sockets.push("{wired.equipment.banks[channel.socket.bank].name}{channel.socket.number}:{shown}")
   }
 
   sockets.join(" ")
