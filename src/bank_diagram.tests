@@ -1,12 +1,7 @@
+import ./shapes { texts_in }
 import ./wiring { wire }
 
-// All the text that's drawn, in order.
-fn labels(picture: Str) -> Text {
-  picture.lines()
-    .filter(line => line.starts_with("<text"))
-    .map(line => (line.cut('>').1 else "").cut('<').0)
-    .join("|")
-}
+fn labels(picture: Str) -> Text { texts_in(picture).map(text => text.words()).join("|") }
 
 test "each socket shows its number, what's in it and its channel" {
   text = "bank A sockets=1\nbank B sockets=4\nstrip S contacts=2 cables=3\nfaulty S2"

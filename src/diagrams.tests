@@ -2,19 +2,7 @@
 import ./drawing { faulty_red }
 import ./model { Cord, Disc, Seat, Sight, Ward, span }
 import ./output
-
-// One element of a diagram. Each is on a line of its own.
-data Shape { source: Text }
-
-fn Shape.is_a(self, tag: Str) -> Bool { @source.starts_with("<{tag} ") }
-
-fn Shape.get(self, name: Str) -> Text? { (try @source.cut_text(" {name}='").1).cut('\'').0 }
-
-fn Shape.number(self, name: Str) -> Int { (@get(name) else "").to_int() else panic("no {name}") }
-
-fn Shape.words(self) -> Text {
-  (@source.cut('>').1 else "").cut('<').0.replace("&#39;", "'")
-}
+import ./shapes { Shape, shapes_in }
 
 // A contact's circle or a socket's box, with the words inside it from the top down.
 data Mark { x: Int, y: Int, fill: Text, is_dashed: Bool, words: List<Text> }
@@ -23,15 +11,15 @@ data Mark { x: Int, y: Int, fill: Text, is_dashed: Bool, words: List<Text> }
 data Sketch { title: Text, detail: Text, shapes: List<Shape> }
 
 fn sketches(picture: Str) -> List<Sketch> {
-  shapes = picture.lines().map(source => Shape { source })
+  drawn = shapes_in(picture)
   var found = List<Sketch>()
-  for index, shape in shapes {
+  for index, shape in drawn {
     if not shape.source.starts_with("<text y=") { continue }
-    rest = shapes[index + 3..]
+    rest = drawn[index + 3..]
     end = rest.find_where(each => each.source == "</g>") else panic("a panel isn't closed")
     found.push(Sketch {
       title: shape.words(),
-      detail: shapes[index + 1].words(),
+      detail: drawn[index + 1].words(),
       shapes: rest[..end],
     })
   }

@@ -1,10 +1,11 @@
+import ./shapes { texts_in }
 import ./wiring { wire_in_one_bank }
 
-// The text that's drawn at a point, whose coordinates are within its electrode.
-fn text_at(picture: Str, x: Int, y: Int) -> Str {
-  line = picture.lines().first_where(line => line.contains("<text x='{x}' y='{y}'")) else return ""
-  (_, some(rest)) = line.cut('>') else return ""
-  rest.cut('<').0
+// What's written at a point of each electrode that has text there.
+fn words_at(picture: Str, x: Int, y: Int) -> List<Text> {
+  texts_in(picture)
+    .filter(text => text.get("x") == "{x}" and text.get("y") == "{y}")
+    .map(text => text.words())
 }
 
 test "a contact is drawn in its place, with its number and channel" {
@@ -15,9 +16,9 @@ test "a contact is drawn in its place, with its number and channel" {
     unplugged G/1
     """))
 
-  expect text_at(picture, 164, 99) == "1" and text_at(picture, 164, 112) == "no ch"
-  expect text_at(picture, 100, 99) == "3" and text_at(picture, 100, 112) == "ch 1"
-  expect text_at(picture, 36, 99) == "5" and text_at(picture, 36, 112) == "ch 3"
+  expect words_at(picture, 164, 99) == ["1"] and words_at(picture, 164, 112) == ["no ch"]
+  expect words_at(picture, 100, 99) == ["3"] and words_at(picture, 100, 112) == ["ch 1"]
+  expect words_at(picture, 36, 99) == ["5"] and words_at(picture, 36, 112) == ["ch 3"]
   expect picture.contains("G/3: G5..6 in bank A, sockets 3..4")
 }
 
@@ -34,8 +35,7 @@ test "a heading says how the electrode is numbered" {
     grid H rows=2 columns=1 first=top-left along=rows
     """))
 
-  headings = picture.lines().filter(line => line.starts_with("<text x='0' y='34'"))
-  expect headings.map(line => text_at(line, 0, 34)) == [
+  expect words_at(picture, 0, 34) == [
     "strip of 1, from the left",
     "strip of 2, from the right",
     "1 × 3 grid, snaking along columns from the bottom-right",
