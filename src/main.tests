@@ -10,6 +10,7 @@ import server/scenarios {
   CommandResult, check_concurrent, main_host, power_loss, read_file, run_command, write_file,
 }
 import ./model
+import ./run_files { File }
 
 const ward = """
   bank A sockets=8
@@ -188,7 +189,7 @@ test "someone's own channels.csv isn't taken for an earlier run's" with scenario
 
 test "a file that no run wrote is kept, whichever of a run's names it has" with scenarios {
   with_description(ward, () => {
-    name = each(output.File.all).file_name
+    name = each(File.all).file_name
     own = each("", ward, "Bank  Cable\n", "channel,label\n", "<svg viewBox='0 0 9 9'/>")
     is_among_a_run = each(false, true)
     if is_among_a_run { expect run_command("in --out maps").exit_code == 0 }
@@ -468,7 +469,7 @@ test "a folder stays the same folder, and the files are like any new one there" 
     if outcome.stderr.contains("use --replace") { return }
     expect outcome.exit_code == 0
     main_host().run_function(() => io.save("maps/any", "") catch e { panic("{e}") })
-    for file in output.File.all {
+    for file in File.all {
       expect rights(details("maps/{file.file_name}")) == rights(details("maps/any"))
     }
   })

@@ -3,29 +3,9 @@
 // another run's channel table would silently mix the wrong contacts.
 import file_details
 import io
-import ./bank_diagram
-import ./drawing
-import ./electrode_diagram
-import ./montage
-import ./plug_chart
-import ./tables
+import ./recognition
+import ./run_files { File }
 import ./wiring { Wiring }
-
-// How a file always begins: with these words, however they're spaced, or as a diagram of this
-// title.
-pub type Opening = words(Str) | diagram(Str)
-
-pub table File      | file_name: Str                  | opening: Opening {
-  plug_chart        | "plug-chart.txt"                | :words("Bank Sockets Channels Cable Contacts Notes")
-  channels          | "channels.csv"                  | :words("channel,label,status,bank,socket,")
-  neighbors         | "neighbors.csv"                 | :words("first,second,first_channel,")
-  bipolar           | "weights-bipolar.csv"           | :words("recipe,divisor,")
-  common_average    | "weights-common-average.csv"    | :words("recipe,divisor,")
-  electrode_average | "weights-electrode-average.csv" | :words("recipe,divisor,")
-  group_average     | "weights-group-average.csv"     | :words("recipe,divisor,")
-  electrodes        | "electrodes.svg"                | :diagram(electrode_diagram.title)
-  banks             | "banks.svg"                     | :diagram(bank_diagram.title)
-}
 
 // Why the folder that's already there can't be used.
 pub type Occupied = not_a_folder | is_a_link | has_earlier_run | has_other_file(Text)
@@ -42,8 +22,6 @@ fn Draft.named(name: Str) -> Draft? {
   draft = Draft { run: try digits.to_int(), file: try File.named(try rest) }
   if draft.name() == name { draft } else { none }
 }
-
-fn File.named(name: Str) -> File? { File.all.first_where(file => file.file_name == name) }
 
 pub fn save(wired: Wiring, path: Path, may_replace: Bool) {
   claim never uses files except [
@@ -127,7 +105,7 @@ fn wait_for_turn(folder: io.Folder) -> io.Lock? {
 
 fn write_draft(wired: Wiring, folder: io.Folder, draft: Draft) {
   out = folder.create_new(draft.name(), replacing: none)
-  write(wired, draft.file, piece => out.add(piece))
+  run_files.write(wired, draft.file, piece => out.add(piece))
   out.sync()
 }
 
@@ -163,7 +141,7 @@ fn replaceable_files(folder: io.Folder, may_replace: Bool) -> List<File> {
   var found = List<File>()
   for entry in folder.list() {
     if entry.stat.kind is not :file { fail Occupied.has_other_file(entry.name) }
-    if File.named(entry.name) is some(file) and is_ours(folder, file) {
+    if File.named(entry.name) is some(file) and recognition.is_ours(folder, file) {
       found.push(file)
     } else if Draft.named(entry.name) is none {
       fail Occupied.has_other_file(entry.name)
@@ -172,49 +150,4 @@ fn replaceable_files(folder: io.Folder, may_replace: Bool) -> List<File> {
 
   if not found.is_empty() and not may_replace { fail Occupied.has_earlier_run }
   found
-}
-
-// A name isn't enough to go by, since staff may well have a channels.csv of their own.
-fn is_ours(folder: io.Folder, file: File) -> Bool {
-  saved = folder.open(file.file_name)
-  match file.opening {
-    :words(words) => begins_with_words(saved, words)
-    // A diagram's first two lines have no names in them, so they're always short.
-    :diagram(title) => drawing.is_page(saved.reader(max_bytes: 4096).read_all(), title)
-  }
-}
-
-// The chart's headings are as far apart as its names are long, so this reads as far as it has to.
-fn begins_with_words(saved: io.File, words: Str) -> Bool {
-  var start = List<u8>(), reader = saved.reader()
-  while reader.next() is some(chunk) {
-    for byte in chunk {
-      if not byte.is_space() {
-        start.push(byte)
-      } else if start.last() is some(last) and last != ' ' {
-        start.push(' ')
-      }
-
-      if start.size == words.size { return start == words.bytes }
-    }
-  }
-
-  false
-}
-
-fn write(wired: Wiring, file: File, add: fn([u8]) fails io.Error) {
-  listed = wired.equipment
-  match file {
-    :plug_chart => add(plug_chart.text(wired))
-    :channels => add(tables.channels(wired))
-    :neighbors => add(tables.neighbors(wired))
-    :bipolar => tables.write_weights(wired, montage.bipolar(wired), add)
-    :common_average =>
-      tables.write_weights(wired, montage.averages(wired, [listed.common_group()]), add)
-    :electrode_average =>
-      tables.write_weights(wired, montage.averages(wired, listed.electrode_groups()), add)
-    :group_average => tables.write_weights(wired, montage.averages(wired, listed.groups), add)
-    :electrodes => add(electrode_diagram.svg(wired))
-    :banks => add(bank_diagram.svg(wired))
-  }
 }

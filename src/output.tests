@@ -9,7 +9,7 @@ import ./wiring { wire }
 pub fn contents(wired: Wiring, name: Str) -> Text {
   file = File.named(name) else panic("there's no such file")
   var bytes = List<u8>()
-  write(wired, file, piece => bytes.extend(piece))
+  run_files.write(wired, file, piece => bytes.extend(piece))
   bytes.into_text() else panic("the file isn't UTF-8")
 }
 
