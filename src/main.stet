@@ -13,7 +13,7 @@ import ./plug_chart
 import ./wiring
 
 // Only `output.save` changes any file.
-claim never uses files except [io.read_text, io.real_path, io.is_within, output.save]
+claim never uses files except [io.read_text, output.save]
 
 // Fits electrode cables to amplifier sockets, and prints the plug chart.
 data Options {
@@ -42,28 +42,11 @@ fn read_wiring(file: cli.File) -> wiring.Wiring {
   }
 }
 
-fn holds(folder: Path, file: Path) -> Bool {
-  // A pipe or a deleted file, such as /dev/fd/63 may be, has no path of its own to compare.
-  _ = io.real_path(file) catch io.Error { reason: :missing, .. } { return false }
-  io.is_within(file, folder)
-}
-
 fn save(wired: wiring.Wiring, folder: cli.File, options: Options) {
   name = folder.text()
-  {
-    if holds(folder.path(), options.description.path()) {
-      fail output.Occupied.has_other_file("the description")
-    }
-
-    output.save(wired, folder.path(), options.replace)
-  } catch e {
+  output.save(wired, folder.path(), options.description.path(), options.replace) catch e {
     fail Failure.bad_file(match e {
-      output.Occupied(:not_a_folder) => "{name} isn't a folder"
-      output.Occupied(:is_a_link) => "{name} couldn't be saved: it's a link, and not a folder"
-      output.Occupied(:has_earlier_run) =>
-        "{name} has an earlier run's files; use --replace to replace them"
-      output.Occupied(:has_other_file(other)) =>
-        "{name} holds {other}; choose a folder that's only for the output"
+      output.Occupied(reason) => reason.message(name)
       io.Error(reason) => reason.unquoted()
       error.Error(reason) => "{name} couldn't be saved: {reason.text()}"
     })

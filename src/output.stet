@@ -8,7 +8,23 @@ import ./run_files { File }
 import ./wiring { Wiring }
 
 // Why the folder that's already there can't be used.
-pub type Occupied = not_a_folder | is_a_link | has_earlier_run | has_other_file(Text)
+pub type Occupied =
+  | not_a_folder
+  | is_a_link
+  | has_description
+  | has_earlier_run
+  | has_other_file(Text)
+
+pub fn Occupied.message(self, folder: Str) -> Text {
+  advice = "choose a folder that's only for the output"
+  match self {
+    :not_a_folder => "{folder} isn't a folder"
+    :is_a_link => "{folder} couldn't be saved: it's a link, and not a folder"
+    :has_description => "{folder} holds the description; {advice}"
+    :has_earlier_run => "{folder} has an earlier run's files; use --replace to replace them"
+    :has_other_file(name) => "{folder} holds {name}; {advice}"
+  }
+}
 
 // One run's file, under the name that it has until it's put in place.
 data Draft { run: Int, file: File }
@@ -23,7 +39,8 @@ fn Draft.named(name: Str) -> Draft? {
   if draft.name() == name { draft } else { none }
 }
 
-pub fn save(wired: Wiring, path: Path, may_replace: Bool) {
+// `description` is the file that the run read, which mustn't be in the folder at `path`.
+pub fn save(wired: Wiring, path: Path, description: Path, may_replace: Bool) {
   claim never uses files except [
     files.read,
     file_details.make_folder,
@@ -66,6 +83,7 @@ pub fn save(wired: Wiring, path: Path, may_replace: Bool) {
 
   claim before io.File.add(_, _) { io.Folder.rename_new never called }
 
+  if holds(path, description) { fail Occupied.has_description }
   folder = open_folder(path)
   _turn = wait_for_turn(folder)
   _ = replaceable_files(folder, may_replace)
@@ -82,6 +100,12 @@ pub fn save(wired: Wiring, path: Path, may_replace: Bool) {
       io.Error(reason) => fail reason.error()
     }
   }
+}
+
+fn holds(folder: Path, file: Path) -> Bool {
+  // A pipe or a deleted file, such as /dev/fd/63 may be, has no path of its own to compare.
+  _ = io.real_path(file) catch io.Error { reason: :missing, .. } { return false }
+  io.is_within(file, folder)
 }
 
 fn open_folder(path: Path) -> io.Folder {
