@@ -1,10 +1,9 @@
 // Draws each electrode as it lies, with its contacts' numbers and channels.
 import markup
 import ./drawing { Panel, faulty_red, ink, muted }
-import ./equipment { Contact, Electrode, Neighbors }
+import ./equipment { Cable, Contact, Electrode, Equipment, Neighbors, Stretch }
 import ./layout { Layout }
 import ./montage
-import ./plug_chart
 import ./wiring { Block, Wiring }
 
 pub const title = "Electrodes"
@@ -50,7 +49,7 @@ fn panel(wired: Wiring, blocks: [Block], index: Size) -> Panel {
   for block in blocks {
     :cable(cable) = block.occupant else continue
     if wired.cables[cable].electrode != index { continue }
-    text = plug_chart.summary(wired, block, cable)
+    text = cable_caption(wired.equipment, wired.cables[cable], block.sockets)
     height += line_height
     color = drawing.cable_color(cable)
     shapes.push("<circle cx='7' cy='{height - 4}' r='6' fill='{color}' stroke='{muted}'/>\n")
@@ -59,6 +58,12 @@ fn panel(wired: Wiring, blocks: [Block], index: Size) -> Panel {
   }
 
   drawing.titled(electrode.name, detail(electrode), Panel { width, height, shapes })
+}
+
+fn cable_caption(listed: Equipment, cable: Cable, sockets: Stretch) -> Text {
+  bank = listed.banks[sockets.start.bank].name
+  noun = if sockets.size == 1 { "socket" } else { "sockets" }
+  "{listed.cable_label(cable)}: {listed.contacts_label(cable)} in bank {bank}, {noun} {sockets.label()}"
 }
 
 fn detail(electrode: Electrode) -> Text {

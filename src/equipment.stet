@@ -33,6 +33,9 @@ pub data Stretch { start: Socket, size: Count }
 // The number of its last socket.
 pub fn Stretch.last(self) -> Int { @start.number + @size - 1 }
 
+// Its sockets' numbers, as in 5..8.
+pub fn Stretch.label(self) -> Text { range_label(@start.number, @last()) }
+
 pub fn Stretch.has(self, socket: Socket) -> Bool {
   @start.bank == socket.bank and @start.number <= socket.number <= @last()
 }
@@ -179,6 +182,16 @@ pub fn Electrode.has_label(self, label: Str) -> Bool {
 
 pub fn Equipment.cable_label(self, cable: Cable) -> Text {
   "{@electrodes[cable.electrode].name}/{cable.number}"
+}
+
+// The contacts that a cable carries, as in G1..8.
+pub fn Equipment.contacts_label(self, cable: Cable) -> Text {
+  "{@electrodes[cable.electrode].name}{range_label(cable.first, cable.last)}"
+}
+
+// A dash would make G1-8 look like the name of a bipolar recipe.
+pub fn range_label(first: Int, last: Int) -> Text {
+  if first == last { "{first}" } else { "{first}..{last}" }
 }
 
 fn Electrode.cable_size(self, number: Int) -> Count {

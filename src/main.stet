@@ -7,6 +7,7 @@ import error
 import io
 import system
 import ./description
+import ./freeze
 import ./montage
 import ./output
 import ./plug_chart
@@ -68,7 +69,7 @@ fn run(options: Options) {
   warn_of_missing_averages(wired)
   if options.out is some(folder) { save(wired, folder, options) }
   (what, text) = if options.freeze {
-    ("list of plug lines", plug_chart.plug_lines(wired))
+    ("list of plug lines", freeze.plug_lines(wired))
   } else {
     ("chart", plug_chart.text(wired))
   }
