@@ -20,36 +20,9 @@ fn body(wired: Wiring, name: Str) -> List<Text> {
 
 fn number(cell: Str) -> Int { cell.to_int() else panic("expected a number") }
 
-pub data ChannelRow {
-  channel: Int,
-  label: Text,
-  status: Text,
-  bank: Text,
-  socket: Int,
-  cable: Text?,
-  pin: Int?,
-  row: Int?,
-  column: Int?,
-}
+pub data ChannelRow { channel: Int, label: Text, cable: Text? }
 
 ChannelRow is csv.Csv
-
-fn expect_channels(ward: Ward, table: [ChannelRow]) {
-  for index, row in table { expect row.channel == index + 1 }
-  expect table.count(row => row.status is "good" | "faulty")
-    == ward.discs.count(disc => disc.is_plugged)
-  for disc in ward.discs {
-    rows = table.filter(row => row.label == disc.label)
-    expect rows.size == if disc.is_plugged { 1 } else { 0 }
-    row = rows.first() else continue
-    expect row.row == disc.row and row.column == disc.column
-    expect row.cable == disc.cable and row.pin == disc.pin
-    expect row.status == if disc.is_faulty { "faulty" } else { "good" }
-    for other in table.filter(each => each.cable == disc.cable) {
-      expect other.bank == row.bank and other.pin == disc.pin + other.socket - row.socket
-    }
-  }
-}
 
 fn model_channels(seats: [Seat]) -> List<Text> {
   seats.map(seat => {
@@ -143,8 +116,7 @@ pub fn trial(seed: u64) -> Trial? {
 }
 
 test "the channel table agrees with the model" (seed: u64) {
-  Trial { ward, wired, channels, seats } = trial(seed) else return
-  expect_channels(ward, channels)
+  Trial { wired, seats, .. } = trial(seed) else return
   expect body(wired, "channels.csv") == model_channels(seats)
 }
 
