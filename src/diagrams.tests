@@ -1,8 +1,9 @@
 // Reads the diagrams as a person would, by what's drawn where, and checks them against the model.
 import ./drawing { faulty_red }
 import ./model { Cord, Disc, Seat, Sight, Ward, span }
-import ./output
+import ./run_files { contents }
 import ./shapes { Shape, shapes_in }
+import ./trials { Trial, trial }
 
 // A contact's circle or a socket's box, with the words inside it from the top down.
 data Mark { x: Int, y: Int, fill: Text, is_dashed: Bool, words: List<Text> }
@@ -127,8 +128,8 @@ fn expect_electrode(ward: Ward, seats: [Seat], sketch: Sketch) {
 }
 
 test "the electrode diagram agrees with the model" (seed: u64) {
-  output.Trial { ward, wired, seats, .. } = output.trial(seed) else return
-  drawn = sketches(output.contents(wired, "electrodes.svg"))
+  Trial { ward, wired, seats, .. } = trial(seed) else return
+  drawn = sketches(contents(wired, "electrodes.svg"))
   expect drawn.map(sketch => copy sketch.title) == ward.electrodes
   for sketch in drawn { expect_electrode(ward, seats, sketch) }
 }
@@ -160,12 +161,12 @@ fn expect_socket(seat: Seat, previous: Seat?, mark: Mark, sketch: Sketch, key: [
 }
 
 test "the bank diagram agrees with the model" (seed: u64) {
-  output.Trial { ward, wired, seats, .. } = output.trial(seed) else return
-  drawn = sketches(output.contents(wired, "banks.svg"))
+  Trial { ward, wired, seats, .. } = trial(seed) else return
+  drawn = sketches(contents(wired, "banks.svg"))
   expect drawn.map(sketch => copy sketch.title) == ward.banks.map(bank => "Bank {bank.name}")
 
   // A cable has the same color in both diagrams.
-  key = sketches(output.contents(wired, "electrodes.svg")).flat_map(sketch => sketch.key())
+  key = sketches(contents(wired, "electrodes.svg")).flat_map(sketch => sketch.key())
   for index, sketch in drawn {
     sockets = seats.filter(seat => seat.bank == ward.banks[index].name)
     noun = if sockets.size == 1 { "socket" } else { "sockets" }
@@ -179,8 +180,8 @@ test "the bank diagram agrees with the model" (seed: u64) {
 }
 
 test "each kind of socket has its own look, and is in the key only if it's drawn" (seed: u64) {
-  output.Trial { wired, seats, .. } = output.trial(seed) else return
-  picture = output.contents(wired, "banks.svg")
+  Trial { wired, seats, .. } = trial(seed) else return
+  picture = contents(wired, "banks.svg")
   marks = sketches(picture).flat_map(sketch => sketch.marks().sorted_by(mark => (mark.y, mark.x)))
   var sights = Map<Text, Sight>()
   for index, seat in seats {

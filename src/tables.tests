@@ -1,3 +1,7 @@
+import ./description { Mistake }
+import ./model { Disc, Seat, Team, Ward }
+import ./run_files { File, body, contents }
+import ./trials { ChannelRow, Trial, trial }
 import ./wiring { wire }
 
 test "the channel table has a row for every socket" {
@@ -95,4 +99,159 @@ test "a dead socket's status is dead only if it has no pin" {
 
     """
   expect neighbors(wired).ends_with("S1,S2,1,2,row,faulty,\nT1,T2,,,row,unplugged,\n")
+}
+
+fn model_channels(seats: [Seat]) -> List<Text> {
+  seats.map(seat => {
+    lead = if seat.cable is some(cable) { "{cable.name},{seat.pin}" } else { "," }
+    socket = "{seat.bank},{seat.socket},{lead}"
+    if seat.disc is some(disc) {
+      status = if disc.is_faulty { "faulty" } else { "good" }
+      "{seat.channel},{disc.label},{status},{socket},{disc.electrode},{disc.number},{disc.row},{disc.column}"
+    } else {
+      status = match seat.sight() {
+        :pin => "spare"
+        :aux => "aux"
+        :dead => "dead"
+        :held | :empty => "empty"
+      }
+
+      label: Text = seat.aux else "unused.{seat.channel}"
+      "{seat.channel},{label},{status},{socket},,,,"
+    }
+  })
+}
+
+test "the channel table agrees with the model" (seed: u64) {
+  Trial { wired, seats, .. } = trial(seed) else return
+  expect body(wired, "channels.csv") == model_channels(seats)
+}
+
+fn number(cell: Str) -> Int { cell.to_int() else panic("expected a number") }
+
+// A recipe in words, with its weights that aren't zero in the order of their labels.
+fn recipe_text(name: Str, divisor: Int, weights: [(Text, Int)]) -> Text {
+  "{name} = {weights.filter(((_, weight)) => weight != 0).sorted()} / {divisor}"
+}
+
+fn read_recipes(text: Str, channels: [ChannelRow]) -> List<Text> {
+  rows = csv.rows(text, ',')
+  labels = rows[0][2..]
+  expect labels == channels.map(row => copy row.label)
+  var recipes = List<Text>()
+  for row in rows[1..] {
+    expect row.size == rows[0].size and row[2..].sum(cell => number(cell)) == 0
+    weights = List.filled_by(labels.size, at => (copy labels[at], number(row[at + 2])))
+    recipes.push(recipe_text(row[0], number(row[1]), weights))
+  }
+
+  recipes.sorted()
+}
+
+fn model_bipolar(ward: Ward) -> List<Text> {
+  ward.touching()
+    .filter(((a, b)) => a.works() and b.works())
+    .map(((a, b)) => recipe_text("{a.label}-{b.label}", 1, [(a.label, 1), (b.label, -1)]))
+    .sorted()
+}
+
+fn model_averages(ward: Ward, teams: [Team]) -> List<Text> {
+  var recipes = List<Text>()
+  for team in teams {
+    group = ward.working(team)
+    if group.size < 2 { continue }
+    for disc in group {
+      (name, sign) = if ward.is_contact_first {
+        ("{disc.label}-avg({team.name})", -1)
+      } else {
+        ("avg({team.name})-{disc.label}", 1)
+      }
+
+      weights = group.map(
+        other => (copy other.label, sign * if other == disc { 1 - group.size } else { 1 })
+      )
+      recipes.push(recipe_text(name, group.size, weights))
+    }
+  }
+
+  recipes.sorted()
+}
+
+test "the weight tables agree with the model" (seed: u64) {
+  Trial { ward, wired, channels, .. } = trial(seed) else return
+  expect read_recipes(contents(wired, "weights-bipolar.csv"), channels) == model_bipolar(ward)
+  expect read_recipes(contents(wired, "weights-common-average.csv"), channels)
+    == model_averages(ward, [ward.common_team()])
+  expect read_recipes(contents(wired, "weights-electrode-average.csv"), channels)
+    == model_averages(ward, ward.electrode_teams())
+  expect read_recipes(contents(wired, "weights-group-average.csv"), channels)
+    == model_averages(ward, ward.groups)
+}
+
+// The test above holds the whole numbers to the model.
+test "each row in decimals is the whole numbers' row divided, and adds up to zero" (seed: u64) {
+  Trial { ward, wired, .. } = trial(seed) else return
+  (text, places) = ward.text_with_decimals(seed)
+  divided = wire(text)
+  for table in ["bipolar", "common-average", "electrode-average", "group-average"] {
+    whole = csv.rows(contents(wired, "weights-{table}.csv"), ',')
+    rows = contents(divided, "weights-{table}.csv").lines().map(line => line.split(',').list())
+    expect rows.size == whole.size and rows[0].join(",") == whole[0].join(",")
+    for index in 1..rows.size {
+      (row, exact) = (rows[index], whole[index])
+      expect row.size == exact.size and row[0] == exact[0] and row[1] == "1"
+      for at in 2..row.size {
+        expect model.decimal_cells(number(exact[at]), number(exact[1]), places).has(row[at])
+      }
+
+      expect row[2..].sum(cell => number(cell.replace(".", ""))) == 0
+    }
+  }
+}
+
+// Empty if the contact has no channel.
+fn channel_of(disc: Disc, seats: [Seat]) -> Text {
+  if seats.first_where(each => each.disc == disc) is some(seat) { "{seat.channel}" } else { "" }
+}
+
+test "the neighbor table agrees with the model" (seed: u64) {
+  Trial { ward, wired, seats, .. } = trial(seed) else return
+  rows = ward.touching().map(((a, b)) => {
+    along = if a.row == b.row { "row" } else { "column" }
+    outcome: Text = if a.works() and b.works() {
+      "compared,{a.label}-{b.label}"
+    } else if a.is_faulty or b.is_faulty {
+      "faulty,"
+    } else {
+      "unplugged,"
+    }
+
+    "{a.label},{b.label},{channel_of(a, seats)},{channel_of(b, seats)},{along},{outcome}"
+  })
+
+  expect body(wired, "neighbors.csv").sorted() == rows.sorted()
+}
+
+// Every label and recipe's name in the weight tables. It's empty if the description is refused.
+fn signal_names(text: Str) -> List<Text> {
+  wired = wire(text) catch Mistake(_) { return [] }
+  tables = File.all
+    .filter(file => file.file_name.starts_with("weights-"))
+    .map(file => csv.rows(contents(wired, file.file_name), ','))
+  var names = copy tables[0][0][2..]
+  for rows in tables { names.append(rows[1..].map(row => copy row[0])) }
+  names.map(name => name.lower_ascii())
+}
+
+const not_letters = ascii_set_where(c => not c.is_letter())
+
+// A new name is likeliest to clash with a word that the tables already use, so each is tried.
+test "no two signals have the same name, whatever the electrodes and groups are called" {
+  start = "bank A sockets=8\nstrip S contacts=3\ngroup Tip S1..2"
+  taken = signal_names(start).join(" ")
+  expect taken.contains("avg(tip)")
+  word = each(Set.of(taken.split_in(not_letters).map(part => "{part}")).keys())
+  name = each(word, word.upper_ascii())
+  names = signal_names("{start}\n{each("group {name} S2..3", "strip {name} contacts=2")}")
+  expect names.filter(one => names.count(other => other == one) > 1) == []
 }
