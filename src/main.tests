@@ -9,10 +9,11 @@ import unix
 import server/scenarios {
   CommandResult, check_concurrent, main_host, power_loss, read_file, run_command, write_file,
 }
+import ./folders { expect_kept, files_in, files_of, prepare, Start }
 import ./model
 import ./run_files { File }
 
-const ward = """
+pub const ward = """
   bank A sockets=8
   bank B sockets=8
   grid G rows=2 columns=3 first=top-left along=rows cables=3
@@ -20,21 +21,21 @@ const ward = """
   """
 
 // Runs a test's commands on a machine whose file `in` holds the description.
-fn with_description(text: Str, scene: fn()) {
+pub fn with_description(text: Str, scene: fn()) {
   scenarios.run(main, autostart: false, files: [("in", text)], scene)
 }
 
-fn refusal(exit_code: Int, message: Str) -> CommandResult {
+pub fn refusal(exit_code: Int, message: Str) -> CommandResult {
   CommandResult { exit_code, stderr: "chanmap: {message}\n" }
 }
 
-fn expect_chart(text: Str, chart: Str, warnings: Str = "") {
+pub fn expect_chart(text: Str, chart: Str, warnings: Str = "") {
   with_description(text, () => {
     expect run_command("in") == CommandResult { stdout: chart, stderr: warnings }
   })
 }
 
-fn expect_mistake(text: Str, message: Str) {
+pub fn expect_mistake(text: Str, message: Str) {
   with_description(text, () => { expect run_command("in") == refusal(1, message) })
 }
 
@@ -111,7 +112,7 @@ test "the chart names a faulty contact on a cable's first or last pin" with scen
   })
 }
 
-fn warning(name: Str) -> Text {
+pub fn warning(name: Str) -> Text {
   "chanmap: warning: {name} has no average, as it has fewer than two working contacts\n"
 }
 
@@ -176,164 +177,6 @@ test "never replaces anything but its own files" with scenarios {
     expect run_command("in --out plain --replace") == refusal(2, "plain isn't a folder")
     expect read_file("study/night1.edf") == "recording" and read_file("plain") == "text"
     expect run_command("in --replace").exit_code == 2
-  })
-}
-
-test "someone's own channels.csv isn't taken for an earlier run's" with scenarios {
-  with_description(ward, () => {
-    write_file("study/channels.csv", "name,impedance\nG1,4.2\n")
-    expect run_command(each("in --out study", "in --out study --replace")).exit_code == 2
-    expect read_file("study/channels.csv") == "name,impedance\nG1,4.2\n"
-  })
-}
-
-test "a file that no run wrote is kept, whichever of a run's names it has" with scenarios {
-  with_description(ward, () => {
-    name = each(File.all).file_name
-    own = each("", ward, "Bank  Cable\n", "channel,label\n", "<svg viewBox='0 0 9 9'/>")
-    is_among_a_run = each(false, true)
-    if is_among_a_run { expect run_command("in --out maps").exit_code == 0 }
-    write_file("maps/{name}", own)
-    expect run_command("in --out maps --replace")
-      == refusal(2, "maps holds {name}; choose a folder that's only for the output")
-    expect read_file("maps/{name}") == own
-  })
-}
-
-// Checks that a run refuses `maps` for holding this file, and changes nothing, even with --replace.
-fn expect_kept(name: Str) {
-  earlier = files_in("maps")
-  for option in ["", "--replace"] {
-    expect run_command("in --out maps {option}")
-      == refusal(2, "maps holds {name}; choose a folder that's only for the output")
-    expect files_in("maps") == earlier
-  }
-}
-
-test "someone's own drawing isn't taken for an earlier run's diagram" with scenarios {
-  with_description("bank A sockets=4\nstrip S contacts=4\n", () => {
-    sketch = "<svg xmlns='http://www.w3.org/2000/svg'><text>my sketch</text></svg>\n"
-    write_file("maps/electrodes.svg", sketch)
-    expect_kept("electrodes.svg")
-  })
-}
-
-// How diagrams have always begun. It's written out here, since saved ones have to go on counting.
-fn diagram_start(title: Str, size: Str) -> Text {
-  """
-    <svg xmlns='http://www.w3.org/2000/svg' width='{size}' height='{size}' viewBox='0 0 {size} {size}' font-family='Helvetica, Arial, sans-serif'>
-    <title>{title}</title>
-
-    """
-}
-
-const diagram_titles: List<(Text, Text)> = [
-  ("electrodes.svg", "Electrodes"),
-  ("banks.svg", "Amplifier banks"),
-]
-
-test "a diagram with the program's first two lines is replaced, whatever its sizes" with scenarios {
-  (name, title) = each(diagram_titles)
-  start = each(
-    diagram_start(title, "8"),
-    diagram_start(title, "524344"),
-    diagram_start(title, "992").replace("width='992'", "width='1200'"),
-  )
-
-  with_description(ward, () => {
-    write_file("maps/{name}", "{start}<text>my note</text></svg>\n")
-    expect run_command("in --out maps").stderr.contains("use --replace")
-    expect run_command("in --out maps --replace").exit_code == 0
-    expect files_in("maps") == files_of("in")
-  })
-}
-
-test "a diagram is kept if its first two lines differ anywhere but in a size" with scenarios {
-  (name, title) = each(diagram_titles)
-  start = diagram_start(title, "8")
-  (removed, added) = each((1, ""), (1, "X"), (1, "7"), (0, " "))
-  with_description(ward, () => {
-    for at, byte in start.bytes {
-      if byte == '8' and added == "7" { continue }
-      edited = start.first_bytes(at) + added + start.last_bytes(start.size - at - removed)
-      write_file("maps/{name}", "{edited}</svg>\n")
-      expect_kept(name)
-    }
-  })
-}
-
-test "a diagram that was copied to the other one's name is kept" with scenarios {
-  (from, to) = each(("banks.svg", "electrodes.svg"), ("electrodes.svg", "banks.svg"))
-  with_description(ward, () => {
-    prepare(:earlier_run)
-    write_file("maps/{to}", files_in("maps")[from])
-    expect_kept(to)
-  })
-}
-
-test "a run's files are replaced even if they were added to and made read-only" with scenarios {
-  with_description(ward, () => {
-    prepare(:earlier_run)
-    for name, text in files_in("maps") {
-      write_file("maps/{name}", "{text}Check S2 again.\n")
-      main_host()
-        .run_function(() => file_details.chmod("maps/{name}", 0o400) catch e { panic("{e}") })
-    }
-
-    expect run_command("in --out maps --replace").exit_code == 0
-    expect files_in("maps") == files_of("in")
-  })
-}
-
-test "the files of any run can be replaced" (seed: u64) with scenarios {
-  drawn = model.random_ward(seed)
-  if not drawn.can_fit() { return }
-  with_description("{drawn.text}bank WithAVeryLongName sockets=1", () => {
-    expect run_command("in --out maps").exit_code == 0
-    write_file("in", ward)
-    expect run_command("in --out maps --replace").exit_code == 0
-  })
-}
-
-test "a chart whose aux has a name of 4,200 letters can be replaced" with scenarios {
-  aux = "aux {"E".repeat(4200)} bank=A socket=8"
-  with_description("bank A sockets=8\nstrip S contacts=4\n{aux}\n", () => {
-    expect run_command("in --out maps").exit_code == 0
-    expect run_command("in --out maps --replace").exit_code == 0
-    write_file("in", "bank A sockets=4\nstrip S contacts=4\n")
-    chart =
-      "Bank  Sockets  Channels  Cable  Contacts  Notes\nA     1..4     1..4      S/1    S1..4\n"
-    expect run_command("in --out maps --replace") == CommandResult { stdout: chart }
-    expect files_in("maps") == files_of("in")
-  })
-}
-
-test "a run's files can be replaced, however long any name is" with scenarios {
-  text = """
-    bank BANK sockets=8
-    strip STRIP contacts=4 cables=2
-    faulty STRIP1
-    unplugged STRIP/2
-    plug STRIP/2 bank=BANK socket=5
-    grid GRID rows=1 columns=2 first=top-left along=rows
-    group GROUP STRIP GRID
-    aux AUX bank=BANK socket=8
-    """
-  name = "N".repeat(each(2030, 4090, 70_000))
-  with_description(text.replace(each("BANK", "STRIP", "GRID", "GROUP", "AUX"), name), () => {
-    expect run_command("in --out maps").exit_code == 0
-    write_file("in", ward)
-    expect run_command("in --out maps --replace").exit_code == 0
-    expect files_in("maps") == files_of("in")
-  })
-}
-
-test "a chart is kept if its headings differ, however far apart they are" with scenarios {
-  with_description(ward, () => {
-    gap = " ".repeat(each(2, 70_000))
-    ending = each("", "Note", "No tes", "Remarks")
-    write_file("maps/plug-chart.txt", "Bank  Sockets  Channels  Cable  Contacts{gap}{ending}")
-    expect_kept("plug-chart.txt")
   })
 }
 
@@ -419,19 +262,6 @@ test "notes that are saved just before the new files appear survive --replace" w
   })
 }
 
-type Start = no_folder | empty_folder | earlier_run
-
-// Sets up the folder `maps`. An earlier run differs from `ward`'s in every file.
-fn prepare(start: Start) {
-  write_file("other", "bank Z sockets=4\nstrip T contacts=2")
-  match start {
-    :no_folder => {}
-    :empty_folder =>
-      main_host().run_function(() => io.make_folders("maps") catch e { panic("{e}") })
-    :earlier_run => { expect run_command("other --out maps").exit_code == 0 }
-  }
-}
-
 test "files and folders of other names are kept, whenever they arrive" with scenarios {
   with_description(ward, () => {
     prepare(each(Start.all))
@@ -473,26 +303,6 @@ test "a folder stays the same folder, and the files are like any new one there" 
       expect rights(details("maps/{file.file_name}")) == rights(details("maps/any"))
     }
   })
-}
-
-// Each file in a folder, hidden or not, by its name.
-fn files_in(folder: Str) -> Map<Text, Text> {
-  main_host().edit_disk(disk => {
-    var found = Map<Text, Text>()
-    for path, contents in disk.files {
-      if path.strip_prefix("{folder}/") is some(name) { found[name] = contents.utf8_lossy() }
-    }
-
-    found
-  })
-}
-
-// The nine files that a description gives when nothing is in the way.
-fn files_of(description: Str) -> Map<Text, Text> {
-  expect run_command("{description} --out {description}-alone").exit_code == 0
-  files = files_in("{description}-alone")
-  expect files.size == 9
-  files
 }
 
 // Whether the files under the nine names in `maps` are whole, and all from just one of these runs.
