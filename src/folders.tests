@@ -1,7 +1,7 @@
 // Sets up and reads the folders of the simulated machine that `main.with_description` starts. The
 // tests save into `maps`.
 import io
-import server/scenarios { main_host, run_command, write_file }
+import server/scenarios { CommandResult, main_host, run_command, write_file }
 import ./main { refusal }
 
 pub type Start = no_folder | empty_folder | earlier_run
@@ -37,12 +37,15 @@ pub fn files_of(description: Str) -> Map<Text, Text> {
   files
 }
 
+pub fn refusal_for_holding(what: Str, folder: Str = "maps") -> CommandResult {
+  refusal(2, "{folder} holds {what}; choose a folder that's only for the output")
+}
+
 // Checks that a run refuses `maps` for holding this file, and changes nothing, even with --replace.
 pub fn expect_kept(name: Str) {
   earlier = files_in("maps")
   for option in ["", "--replace"] {
-    expect run_command("in --out maps {option}")
-      == refusal(2, "maps holds {name}; choose a folder that's only for the output")
+    expect run_command("in --out maps {option}") == refusal_for_holding(name)
     expect files_in("maps") == earlier
   }
 }

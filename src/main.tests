@@ -108,7 +108,7 @@ test "the nine files are the same as they've been, byte for byte" with scenarios
 test "a missing file or a wrong option exits with 2" with scenarios {
   with_description(ward, () => {
     expect run_command("x") == refusal(2, "x: no such file or folder")
-    expect run_command(each("", "in --what")).exit_code == 2
+    expect run_command(each("", "in --what", "in --replace")).exit_code == 2
     expect run_command("--help").stdout.contains("DESCRIPTION")
   })
 }

@@ -6,7 +6,7 @@ import unix
 import server/scenarios {
   CommandResult, check_concurrent, main_host, power_loss, read_file, run_command, write_file,
 }
-import ./folders { Start, files_in, files_of, prepare }
+import ./folders { Start, expect_kept, files_in, files_of, prepare, refusal_for_holding }
 import ./main { refusal, ward, with_description }
 
 // Which folders are taken, and which are refused.
@@ -33,28 +33,28 @@ test "a refused description leaves the earlier files as they were" with scenario
   })
 }
 
-test "never replaces anything but its own files" with scenarios {
+test "a folder that holds someone's own file or folder is refused" with scenarios {
   with_description(ward, () => {
-    advice = "choose a folder that's only for the output"
-    write_file("study/night1.edf", "recording")
-    expect run_command("in --out study --replace") == refusal(2, "study holds night1.edf; {advice}")
-    write_file("nested/channels.csv/notes", "notes")
-    expect run_command("in --out nested --replace")
-      == refusal(2, "nested holds channels.csv; {advice}")
-    write_file("own/plug-chart.txt", ward)
-    expect run_command("own/plug-chart.txt --out own --replace")
-      == refusal(2, "own holds the description; {advice}")
-    write_file("plain", "text")
-    expect run_command("in --out plain --replace") == refusal(2, "plain isn't a folder")
-    expect read_file("study/night1.edf") == "recording" and read_file("plain") == "text"
-    expect run_command("in --replace").exit_code == 2
+    path = each("night1.edf", "channels.csv/notes")
+    write_file("maps/{path}", "recording")
+    expect_kept(path.cut('/').0)
   })
 }
 
-test "--out . is refused if it holds the description" with scenarios {
+test "a folder that holds the description is refused, even if it's ." with scenarios {
   with_description(ward, () => {
-    expect run_command("in --out . --replace")
-      == refusal(2, ". holds the description; choose a folder that's only for the output")
+    write_file("own/plug-chart.txt", ward)
+    (description, folder) = each(("own/plug-chart.txt", "own"), ("in", "."))
+    expect run_command("{description} --out {folder} --replace")
+      == refusal_for_holding("the description", folder)
+  })
+}
+
+test "a plain file isn't replaced by a folder" with scenarios {
+  with_description(ward, () => {
+    write_file("plain", "text")
+    expect run_command("in --out plain --replace") == refusal(2, "plain isn't a folder")
+    expect read_file("plain") == "text"
   })
 }
 
@@ -88,10 +88,7 @@ test "a name that's only like a draft's is refused, and then nothing changes" wi
       ".chanmap-draft-7-banks.svg/notes.txt",
     )
     write_file("maps/{path}", "Check S2 again.\n")
-    earlier = files_in("maps")
-    expect run_command("in --out maps --replace")
-      == refusal(2, "maps holds {path.cut('/').0}; choose a folder that's only for the output")
-    expect files_in("maps") == earlier
+    expect_kept(path.cut('/').0)
   })
 }
 
@@ -208,8 +205,7 @@ test "a file that arrives while the tables are being written isn't lost" with sc
 
     if operation == 160 { expect was_too_late == true }  // So no earlier moment was left out.
     if was_too_late == true { return }
-    expect outcome
-      == refusal(2, "maps holds night1.edf; choose a folder that's only for the output")
+    expect outcome == refusal_for_holding("night1.edf")
     expect read_file("maps/night1.edf") == "recording"
     expect read_file("maps/plug-chart.txt") == first.stdout
   })

@@ -1,8 +1,8 @@
 // Which files a run takes for its own and replaces, and which it keeps.
 import file_details
-import server/scenarios { CommandResult, main_host, read_file, run_command, write_file }
+import server/scenarios { main_host, run_command, write_file }
 import ./folders { expect_kept, files_in, files_of, prepare }
-import ./main { refusal, ward, with_description }
+import ./main { ward, with_description }
 import ./model
 
 test "the files of any run can be replaced" (seed: u64) with scenarios {
@@ -26,24 +26,12 @@ test "a run's files can be replaced, however long any name is" with scenarios {
     group GROUP STRIP GRID
     aux AUX bank=BANK socket=8
     """
-  name = "N".repeat(each(2030, 4090, 70_000))
+  name = "N".repeat(each(2030, 4090, 4200, 70_000))
   with_description(text.replace(each("BANK", "STRIP", "GRID", "GROUP", "AUX"), name), () => {
     expect run_command("in --out maps").exit_code == 0
+    expect run_command("in --out maps --replace").exit_code == 0
     write_file("in", ward)
     expect run_command("in --out maps --replace").exit_code == 0
-    expect files_in("maps") == files_of("in")
-  })
-}
-
-test "a chart whose aux has a name of 4,200 letters can be replaced" with scenarios {
-  aux = "aux {"E".repeat(4200)} bank=A socket=8"
-  with_description("bank A sockets=8\nstrip S contacts=4\n{aux}\n", () => {
-    expect run_command("in --out maps").exit_code == 0
-    expect run_command("in --out maps --replace").exit_code == 0
-    write_file("in", "bank A sockets=4\nstrip S contacts=4\n")
-    chart =
-      "Bank  Sockets  Channels  Cable  Contacts  Notes\nA     1..4     1..4      S/1    S1..4\n"
-    expect run_command("in --out maps --replace") == CommandResult { stdout: chart }
     expect files_in("maps") == files_of("in")
   })
 }
@@ -62,32 +50,21 @@ test "a run's files are replaced even if they were added to and made read-only" 
   })
 }
 
-test "someone's own channels.csv isn't taken for an earlier run's" with scenarios {
-  with_description(ward, () => {
-    write_file("study/channels.csv", "name,impedance\nG1,4.2\n")
-    expect run_command(each("in --out study", "in --out study --replace")).exit_code == 2
-    expect read_file("study/channels.csv") == "name,impedance\nG1,4.2\n"
-  })
-}
-
-test "someone's own drawing isn't taken for an earlier run's diagram" with scenarios {
-  with_description("bank A sockets=4\nstrip S contacts=4\n", () => {
-    sketch = "<svg xmlns='http://www.w3.org/2000/svg'><text>my sketch</text></svg>\n"
-    write_file("maps/electrodes.svg", sketch)
-    expect_kept("electrodes.svg")
-  })
-}
-
 test "a file that no run wrote is kept, whichever of a run's names it has" with scenarios {
   with_description(ward, () => {
     name = each(File.all).file_name
-    own = each("", ward, "Bank  Cable\n", "channel,label\n", "<svg viewBox='0 0 9 9'/>")
-    is_among_a_run = each(false, true)
-    if is_among_a_run { expect run_command("in --out maps").exit_code == 0 }
+    own = each(
+      "",
+      ward,
+      "Bank  Cable\n",
+      "channel,label\n",
+      "name,impedance\nG1,4.2\n",
+      "<svg viewBox='0 0 9 9'/>",
+      "<svg xmlns='http://www.w3.org/2000/svg'><text>my sketch</text></svg>\n",
+    )
+    prepare(each(:no_folder, :earlier_run))
     write_file("maps/{name}", own)
-    expect run_command("in --out maps --replace")
-      == refusal(2, "maps holds {name}; choose a folder that's only for the output")
-    expect read_file("maps/{name}") == own
+    expect_kept(name)
   })
 }
 
