@@ -127,30 +127,44 @@ test "a folder stays the same folder, and the files are like any new one there" 
 // More file operations than any run here makes.
 const past_the_end = 260
 
-// Whether a run has begun the last of its drafts.
-fn has_reached_last_file() -> Bool {
-  main_host().edit_disk(
-    disk => disk.files.any(
-      (path, _) => path.contains(".chanmap-draft-") and path.ends_with("-banks.svg")
-    )
-  )
-}
+// How late in a run someone may meddle.
+type Until = last_draft | end
 
 // Runs the command once for each of its file operations, and calls `meddle` just before that one.
-// Returns none if the command ended first.
-fn run_interrupted(command: Str, meddle: concurrent fn()) -> CommandResult? {
+// Returns none if it was too late for that.
+fn run_interrupted(command: Str, until: Until, meddle: concurrent fn()) -> CommandResult? {
+  old_last_file = read_file("maps/banks.svg")
   operation = each(1..=past_the_end)
-  (outcome, meddled) =
-    sim.pause_at_file_operation(operation, 1m, () => run_command(command), _ => meddle())
-  if operation == past_the_end { expect meddled is none }
-  if meddled is none { none } else { outcome }
+  (outcome, has_meddled) = sim.pause_at_file_operation(
+    operation,
+    1m,
+    () => run_command(command),
+    _ => {
+      is_in_time = until is :end or not has_reached_last_draft(old_last_file)
+      if is_in_time { meddle() }
+      is_in_time
+    },
+  )
+
+  if operation == past_the_end { expect has_meddled is none }  // So no operation was left out.
+  if has_meddled == true { outcome } else { none }
+}
+
+// Whether a run has begun its last draft, which is of banks.svg, or has already put that in place.
+fn has_reached_last_draft(old_last_file: Text?) -> Bool {
+  files = files_in("maps")
+  files.any((name, _) => name.starts_with(".chanmap-draft-") and name.ends_with("-banks.svg"))
+    or (files.get("banks.svg") is some(text) and old_last_file != text)
 }
 
 test "files and folders of other names are kept, whenever they arrive" with scenarios {
   with_description(ward, () => {
     prepare(each(Start.all))
-    names = ["night1.edf", ".hidden", "channels.csv.bak", "old/channels.csv"]
-    outcome = run_interrupted("in --out maps {each("", "--replace")}", () => {
+
+    // One file also comes alone, since any of the others might be what stops the run.
+    all = ["night1.edf", ".hidden", "channels.csv.bak", "old/channels.csv"]
+    names = all[..each(1, all.size)]
+    outcome = run_interrupted("in --out maps {each("", "--replace")}", :end, () => {
       for name in names { write_file("maps/{name}", name) }
     }) else return
 
@@ -159,52 +173,14 @@ test "files and folders of other names are kept, whenever they arrive" with scen
   })
 }
 
-test "notes that are saved just before the new files appear survive --replace" with scenarios {
-  with_description(ward, () => {
-    expect run_command("in --out maps").exit_code == 0
-    _ = run_interrupted("in --out maps --replace", () => write_file("maps/notes.txt", "Check S2"))
-      else return
-    expect read_file("maps/notes.txt") == "Check S2"
-  })
-}
-
-test "without --replace, a file is kept whenever it arrives" with scenarios {
-  with_description(ward, () => {
-    has_empty_folder = each(false, true)
-    if has_empty_folder {
-      main_host().edit_disk(disk => { disk.folders["maps"] = true })
-    }
-
-    operation = each(1..=150)
-    (_, arrival) = sim.pause_at_file_operation(
-      operation,
-      1m,
-      () => run_command("in --out maps"),
-      _ => write_file("maps/night1.edf", "recording"),
-    )
-
-    if operation == 150 { expect arrival is none }  // So no operation was left out.
-    if arrival is not none { expect read_file("maps/night1.edf") == "recording" }
-  })
-}
-
 test "a file that arrives while the tables are being written isn't lost" with scenarios {
   with_description(ward, () => {
     first = run_command("in --out maps")
     write_file("in", "{ward}\nfaulty G1")
-    operation = each(1..=160)
-    (outcome, was_too_late) = sim.pause_at_file_operation(
-      operation,
-      1m,
-      () => run_command("in --out maps --replace"),
-      _ => {
-        write_file("maps/night1.edf", "recording")
-        has_reached_last_file()
-      },
-    )
+    outcome = run_interrupted("in --out maps --replace", :last_draft, () => {
+      write_file("maps/night1.edf", "recording")
+    }) else return
 
-    if operation == 160 { expect was_too_late == true }  // So no earlier moment was left out.
-    if was_too_late == true { return }
     expect outcome == refusal_for_holding("night1.edf")
     expect read_file("maps/night1.edf") == "recording"
     expect read_file("maps/plug-chart.txt") == first.stdout
@@ -215,6 +191,7 @@ test "someone's own channels.csv is kept, whenever it arrives in a first run" wi
   with_description(ward, () => {
     _ = run_interrupted(
       "in --out maps {each("", "--replace")}",
+      :end,
       () => write_file("maps/channels.csv", "name,impedance\n"),
     ) else return
     expect read_file("maps/channels.csv") == "name,impedance\n"
@@ -224,12 +201,8 @@ test "someone's own channels.csv is kept, whenever it arrives in a first run" wi
 // If it stayed, its run could put it in place among this one's files.
 test "a draft that another machine adds while the tables are written is removed" with scenarios {
   with_description(ward, () => {
-    outcome = run_interrupted("in --out maps", () => {
-      if not has_reached_last_file() and read_file("maps/banks.svg") is none {
-        write_file(other_draft, "chan")
-      }
-    }) else return
-
+    outcome = run_interrupted("in --out maps", :last_draft, () => write_file(other_draft, "chan"))
+      else return
     expect outcome.exit_code == 0 and files_in("maps") == files_of("in")
   })
 }
@@ -308,7 +281,7 @@ test "with no locks, a run that's overtaken adds nothing to the other's files" w
     prepare(each(:no_folder, :earlier_run))
     main_host().edit_disk(disk => { disk.has_flock = false })
     runs = [files_of("in"), files_of("other")]
-    outcome = run_interrupted("in --out maps --replace", () => {
+    outcome = run_interrupted("in --out maps --replace", :end, () => {
       expect run_command("other --out maps --replace").exit_code == 0
       expect files_in("maps") == runs[1]
     }) else return
