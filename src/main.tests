@@ -161,9 +161,7 @@ test "exactly 8,192 sockets and contacts are accepted" with scenarios {
     -     -        -         G/1      G1..8188  leave unplugged
 
     """
-  with_description(text, () => {
-    expect run_command("in") == CommandResult { stdout: chart, stderr: warning("G") }
-  })
+  expect_chart(text, chart, warning("G"))
 }
 
 // Mistakes in a description.
@@ -217,33 +215,29 @@ test "a cable that's fixed in a held socket is a mistake on the later line" with
     plug S/1 bank=A socket=1
     plug T/1 bank=A socket=6
     """
-  with_description(text, () => {
-    expect run_command("in") == refusal(1, "in:6: T/1 and S/1 can't share socket 6 of bank A")
-  })
+  expect_mistake(text, "in:6: T/1 and S/1 can't share socket 6 of bank A")
 }
 
 test "an electrode whose contact has an earlier aux's name is the mistake" with scenarios {
-  with_description("bank A sockets=16\naux ecg2 bank=A socket=16\nstrip ECG contacts=4\n", () => {
-    expect run_command("in")
-      == refusal(1, "in:3: one of ECG's contacts would have the name of aux ecg2")
-  })
+  expect_mistake(
+    "bank A sockets=16\naux ecg2 bank=A socket=16\nstrip ECG contacts=4\n",
+    "in:3: one of ECG's contacts would have the name of aux ecg2",
+  )
 }
 
 test "an electrode whose contact has an earlier group's name is the mistake" with scenarios {
   start = "bank A sockets=4\nstrip S contacts=4\ngroup t2 S1..3\n"
-  with_description("{start}strip T contacts=2\nunplugged T/1\n", () => {
-    expect run_command("in")
-      == refusal(1, "in:4: one of T's contacts would have the name of group t2")
-  })
+  expect_mistake(
+    "{start}strip T contacts=2\nunplugged T/1\n",
+    "in:4: one of T's contacts would have the name of group t2",
+  )
 }
 
 test "a group whose name was forgotten is a mistake on its line" with scenarios {
-  with_description("bank A sockets=4\nstrip S contacts=4\ngroup S1 S2 S3\n", () => {
-    expect run_command("in") == refusal(
-      1,
-      "in:3: S1 is a contact, but a group needs a name of its own before its contacts",
-    )
-  })
+  expect_mistake(
+    "bank A sockets=4\nstrip S contacts=4\ngroup S1 S2 S3\n",
+    "in:3: S1 is a contact, but a group needs a name of its own before its contacts",
+  )
 }
 
 test "a wrong or second decimals line is a mistake on its line" with scenarios {
@@ -255,7 +249,7 @@ test "a wrong or second decimals line is a mistake on its line" with scenarios {
     ("decimals 6\n{one_strip}decimals 6\n", "in:4: there's already a decimals line"),
   )
 
-  with_description(text, () => { expect run_command("in") == refusal(1, message) })
+  expect_mistake(text, message)
 }
 
 // Warnings.

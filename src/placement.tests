@@ -1,6 +1,6 @@
 // Where the cables go, and what a user is told if they can't fit.
-import server/scenarios { CommandResult, run_command, write_file }
-import ./main { expect_chart, refusal, ward, with_description }
+import server/scenarios
+import ./main { expect_chart, expect_mistake, ward }
 
 test "only the cables with no plug line are rearranged" with scenarios {
   text = """
@@ -17,7 +17,7 @@ test "only the cables with no plug line are rearranged" with scenarios {
     A     10..13   10..13    S/1    S1..4
 
     """
-  with_description(text, () => { expect run_command("in") == CommandResult { stdout: chart } })
+  expect_chart(text, chart)
 }
 
 // Both have free stretches of 16 and 8 sockets. `fitting.Order` says why their charts must differ.
@@ -47,23 +47,20 @@ test "cables are rearranged one way if every socket is free, and another if not"
   expect_chart("bank A sockets=16\nbank B sockets=9\n{strips}dead B 9\n", one_dead)
 }
 
-test "cables that don't fit are refused" with scenarios {
-  with_description("{ward}\nstrip T contacts=7", () => {
-    expect run_command("in")
-      == refusal(1, "in: the cables need 17 sockets, but the banks have only 16")
-  })
-}
+test "a refusal says which of three things keeps the cables from fitting" with scenarios {
+  (text, message) = each(
+    ("{ward}\nstrip T contacts=7", "the cables need 17 sockets, but the banks have only 16"),
+    (
+      "bank A sockets=8\nbank B sockets=7\nstrip S contacts=11 cables=2,9",
+      "cable S/2 has 9 pins, but no bank has more than 8 sockets",
+    ),
+    (
+      "bank A sockets=8\nbank B sockets=8\nstrip S contacts=15 cables=5",
+      "the cables need 15 of the 16 sockets, but can't all fit unless one is split between banks",
+    ),
+  )
 
-test "a refusal says which cable is too large, or that one would be split" with scenarios {
-  with_description("bank A sockets=8\nbank B sockets=7\nstrip S contacts=11 cables=2,9", () => {
-    expect run_command("in")
-      == refusal(1, "in: cable S/2 has 9 pins, but no bank has more than 8 sockets")
-    write_file("in", "bank A sockets=8\nbank B sockets=8\nstrip S contacts=15 cables=5")
-    expect run_command("in") == refusal(
-      1,
-      "in: the cables need 15 of the 16 sockets, but can't all fit unless one is split between banks",
-    )
-  })
+  expect_mistake(text, "in: {message}")
 }
 
 test "a refusal counts only the free sockets, and the cables with no plug line" with scenarios {
@@ -81,9 +78,7 @@ test "a refusal counts only the free sockets, and the cables with no plug line" 
     ),
   )
 
-  with_description("{start}\nstrip T {sizes}", () => {
-    expect run_command("in") == refusal(1, "in: {message}")
-  })
+  expect_mistake("{start}\nstrip T {sizes}", "in: {message}")
 }
 
 test "a cable with no plug line is refused rather than put in a dead socket" with scenarios {
@@ -92,7 +87,5 @@ test "a cable with no plug line is refused rather than put in a dead socket" wit
     ("1..9", "the cables with no plug line need 5 sockets, but the banks have only 0 free"),
   )
 
-  with_description("bank A sockets=9\nstrip S contacts=5\ndead A {sockets}\n", () => {
-    expect run_command("in") == refusal(1, "in: {message}")
-  })
+  expect_mistake("bank A sockets=9\nstrip S contacts=5\ndead A {sockets}\n", "in: {message}")
 }

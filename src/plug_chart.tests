@@ -1,5 +1,5 @@
-import server/scenarios { CommandResult, run_command }
-import ./main { ward, ward_with_auxes, warning, with_description }
+import server/scenarios { run_command }
+import ./main { expect_chart, ward, ward_with_auxes, warning, with_description }
 import ./model { Seat, span }
 import ./run_files { body }
 import ./trials { Trial, trial }
@@ -15,7 +15,7 @@ test "prints the plug chart" with scenarios {
     B     5..8     13..16    (empty)
 
     """
-  with_description(ward, () => { expect run_command("in") == CommandResult { stdout: chart } })
+  expect_chart(ward, chart)
 }
 
 test "the chart shows faulty contacts and unplugged cables" with scenarios {
@@ -30,9 +30,7 @@ test "the chart shows faulty contacts and unplugged cables" with scenarios {
     -     -        -         G/1      G1..3     leave unplugged
 
     """
-  with_description("{ward}\nfaulty S2..3\nunplugged G/1", () => {
-    expect run_command("in") == CommandResult { stdout: chart, stderr: warning("S") }
-  })
+  expect_chart("{ward}\nfaulty S2..3\nunplugged G/1", chart, warning("S"))
 }
 
 test "the chart names a faulty contact on a cable's first or last pin" with scenarios {
@@ -56,9 +54,7 @@ test "each aux has its own row in the chart" with scenarios {
     B     16       32        (aux)    ECG1
 
     """
-  with_description(ward_with_auxes, () => {
-    expect run_command("in") == CommandResult { stdout: chart }
-  })
+  expect_chart(ward_with_auxes, chart)
 }
 
 test "the chart has separate rows for held, dead and other empty sockets" with scenarios {
@@ -87,9 +83,7 @@ test "the chart has separate rows for held, dead and other empty sockets" with s
     -     -        -         S/1      S1..6     leave unplugged
 
     """
-  with_description(text, () => {
-    expect run_command("in") == CommandResult { stdout: chart, stderr: warning("S") }
-  })
+  expect_chart(text, chart, warning("S"))
 }
 
 test "the chart shows a contact in a dead socket as faulty" with scenarios {
@@ -113,7 +107,7 @@ test "the chart shows a contact in a dead socket as faulty" with scenarios {
     A     15..16   15..16    (empty)
 
     """
-  with_description(text, () => { expect run_command("in") == CommandResult { stdout: chart } })
+  expect_chart(text, chart)
 }
 
 fn vacant_words(seat: Seat) -> Text {
