@@ -1,11 +1,15 @@
 import random
 import ./model
 
-// The message for a mistake in the lines that follow a valid bank and strip.
-fn complaint(lines: Str) -> Text {
+// The message for a mistake in the lines that follow a valid bank and strip. Returns none if
+// they're accepted.
+fn complaint(lines: Str) -> Text? {
   _ = parse("bank A sockets=8\nstrip S contacts=6\n{lines}") catch e { return e.message }
-  "none"
+  none
 }
+
+// The same, for lines that have to be refused, where a test looks at only part of the message.
+fn refusal(lines: Str) -> Text { complaint(lines) else panic("the lines were accepted") }
 
 test "reads banks, strips and grids" {
   listed = parse("""
@@ -60,13 +64,13 @@ test "refuses names that could be confused" {
     == "S1 can't end in a digit, which would run into its contacts' numbers"
   expect complaint("strip A-B contacts=4")
     == "'A-B' must start with a letter, and have only A to Z, digits, _ and '"
-  expect complaint("strip {each("_A", "Aé", "1A")} contacts=4").contains("must start with a letter")
+  expect refusal("strip {each("_A", "Aé", "1A")} contacts=4").contains("must start with a letter")
   expect complaint("strip contacts=4") == "a name is missing before 'contacts=4'"
   expect complaint("strip") == "a name is missing"
 }
 
 test "refuses settings that are unknown, repeated or missing" {
-  expect complaint("depth D contacts=4").ends_with("not 'depth'")
+  expect refusal("depth D contacts=4").ends_with("not 'depth'")
   expect complaint("strip T contact=4")
     == "expected contacts, first or cables before =, not 'contact'"
   expect complaint("bank B size=4") == "expected sockets before =, not 'size'"
@@ -92,8 +96,8 @@ test "listed cables have to match the contacts" {
   expect complaint("strip T contacts=9 cables=4,4")
     == "the cables have 8 pins, which is too few for 9 contacts"
   expect complaint("strip T contacts=8 cables=4,4,4") == "the 8 contacts run out before cable 3"
-  expect complaint("strip T contacts=8 cables=4,4,").starts_with("a cable's size must be")
-  expect complaint("strip T contacts=7 cables=4,4") == "none"
+  expect refusal("strip T contacts=8 cables=4,4,").starts_with("a cable's size must be")
+  expect complaint("strip T contacts=7 cables=4,4") is none
 }
 
 test "reads faulty contacts and unplugged cables" {
@@ -114,9 +118,9 @@ test "reads faulty contacts and unplugged cables" {
 test "refuses contacts that don't exist, so that a typing slip can't leave one in use" {
   expect complaint("faulty S7") == "there's no S7, as S has 6 contacts"
   expect complaint("faulty S5..7") == "there's no S7, as S has 6 contacts"
-  expect complaint("faulty S0").starts_with("a contact's number must be")
+  expect refusal("faulty S0").starts_with("a contact's number must be")
   expect complaint("faulty S4..2") == "S4..2 runs backward"
-  expect complaint("faulty {each("S4..", "S4..S5")}").starts_with("the end of a range must be")
+  expect refusal("faulty {each("S4..", "S4..S5")}").starts_with("the end of a range must be")
   expect complaint("faulty s1") == "no electrode called 's' is listed above"
   expect complaint("faulty") == "expected contacts, such as G5 or G5..8"
   word = each("S1-3", "S1,S2", "3", "S..3", "..", "é1")
@@ -130,7 +134,7 @@ test "an electrode isn't mistaken for one whose name starts the same way" {
 
 test "refuses cables that don't exist" {
   expect complaint("unplugged S/2") == "there's no S/2, as S has 1 cable"
-  expect complaint("unplugged S/0").starts_with("a cable's number must be")
+  expect refusal("unplugged S/0").starts_with("a cable's number must be")
   expect complaint("unplugged S1") == "expected a cable such as G/2, not 'S1'"
   expect complaint("unplugged T/1") == "no electrode called 'T' is listed above"
   expect complaint("unplugged") == "expected cables, such as G/2"
@@ -229,12 +233,12 @@ test "a stray character in a word never hides the rest of its line" {
     "dead A 5 7..8",
   )
 
-  expect complaint(line) == "none"
+  expect complaint(line) is none
   for at in 1..=line.size {
     if line.bytes[at - 1] == ' ' { continue }
     for stray in u8('!')..=u8('~') {
       typed = "{line.first_bytes(at)}{Char(stray)}{line.last_bytes(line.size - at)} ?"
-      expect complaint(typed) != "none"
+      expect complaint(typed) is not none
     }
   }
 }
@@ -291,7 +295,7 @@ test "the message gives the limit, however large the number was" {
     "grid G rows={size} columns={size} {rest}",
   )
 
-  expect complaint(line).contains("8,192")
+  expect refusal(line).contains("8,192")
 }
 
 test "refuses a plug line whose cable, bank or sockets don't exist" {
@@ -303,7 +307,7 @@ test "refuses a plug line whose cable, bank or sockets don't exist" {
     == "no bank called 'B' is listed above"
   expect complaint("plug S/1 socket=1") == "bank= is missing"
   expect complaint("plug S/1 bank=A") == "socket= is missing"
-  expect complaint("plug S/1 bank=A socket=3") == "none"
+  expect complaint("plug S/1 bank=A socket=3") is none
   expect complaint("plug S/1 bank=A socket=4") == "S/1 needs sockets 4..9, but bank A ends at 8"
   expect complaint("strip T contacts=1 cables=2147483647\nunplugged T/1\nplug T/1 bank=A socket=2")
     == "T/1 needs sockets 2..2147483648, but bank A ends at 8"
@@ -323,16 +327,16 @@ test "two plug lines are refused exactly when they share a socket, even a spare 
   (t, u) = ("plug T/1 bank=A socket={first}", "plug U/1 bank=A socket={second}")
   is_apart = first + 4 <= second or second + 2 <= first
   clash = "can't share socket {max(first, second)} of bank A"
-  expect complaint("{start}\n{t}\n{u}") == if is_apart { "none" } else { "U/1 and T/1 {clash}" }
-  expect complaint("{start}\n{u}\n{t}") == if is_apart { "none" } else { "T/1 and U/1 {clash}" }
-  expect complaint("{start}\nbank B sockets=8\n{t}\nplug U/1 bank=B socket={second}") == "none"
+  expect complaint("{start}\n{t}\n{u}") == if is_apart { none } else { "U/1 and T/1 {clash}" }
+  expect complaint("{start}\n{u}\n{t}") == if is_apart { none } else { "T/1 and U/1 {clash}" }
+  expect complaint("{start}\nbank B sockets=8\n{t}\nplug U/1 bank=B socket={second}") is none
 }
 
 test "refuses an aux line whose name or socket is wrong" {
   expect complaint("aux bank=A socket=1") == "a name is missing before 'bank=A'"
-  expect complaint("aux unused.2 bank=A socket=1").contains("must start with a letter")
+  expect refusal("aux unused.2 bank=A socket=1").contains("must start with a letter")
   expect complaint("aux ECG bank=a socket=1") == "no bank called 'a' is listed above"
-  expect complaint("aux ECG bank=A socket=9").starts_with("a socket of bank A must be")
+  expect refusal("aux ECG bank=A socket=9").starts_with("a socket of bank A must be")
 }
 
 test "refuses an aux with another column's name, in any case" {
@@ -344,7 +348,7 @@ test "refuses an aux with another column's name, in any case" {
 }
 
 // The complaints when two lines come in this order, and in the other.
-fn complaints(first: Str, second: Str) -> (Text, Text) {
+fn complaints(first: Str, second: Str) -> (Text?, Text?) {
   (complaint("{first}\n{second}"), complaint("{second}\n{first}"))
 }
 
@@ -374,7 +378,7 @@ test "an aux may have a name that's only like a contact's label" {
     "all",
     "unused",
   )
-  expect complaints("strip T contacts=12", "aux {name} bank=A socket=1") == ("none", "none")
+  expect complaints("strip T contacts=12", "aux {name} bank=A socket=1") == (none, none)
 }
 
 test "a group is refused exactly if its name is a contact's label, in any case" (seed: u64) {
@@ -408,7 +412,7 @@ test "an aux can't share a socket with another, or with a fixed cable" {
   expect complaint("{aux}\naux REF bank=A socket={socket}") == "REF and ECG {clash}"
   found = complaints("plug S/1 bank=A socket=2\n{each("", "unplugged S/1")}", aux)
   if socket is 1 | 8 {
-    expect found == ("none", "none")
+    expect found == (none, none)
   } else {
     expect found == ("ECG and S/1 {clash}", "S/1 and ECG {clash}")
   }
@@ -424,15 +428,14 @@ test "refuses dead sockets that don't exist" {
   expect complaint(each("dead", "dead A")) == "expected a bank and its sockets, such as A 5 9..10"
   expect complaint("dead B 1") == "no bank called 'B' is listed above"
   expect complaint("dead A 4..2") == "4..2 runs backward"
-  expect complaint(
-    "dead A 1 {each("0", "9", "7..9", "0..2", "3..", "..3", "1-3", "1,2", "1..2..3")}"
-  ).starts_with("a socket of bank A must be a whole number from 1 to 8")
+  expect refusal("dead A 1 {each("0", "9", "7..9", "0..2", "3..", "..3", "1-3", "1,2", "1..2..3")}")
+    .starts_with("a socket of bank A must be a whole number from 1 to 8")
 }
 
 test "an aux can't be in a dead socket, whichever is listed first" {
   socket = each(1..=5)
-  message: Text = if socket is 1 | 5 {
-    "none"
+  message: Text? = if socket is 1 | 5 {
+    none
   } else {
     "ECG can't be in socket {socket} of bank A, which is dead"
   }
