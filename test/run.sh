@@ -1,10 +1,9 @@
 #!/bin/sh
-# Runs the built program, $PROGRAM, in an empty folder: the README's example, then large amplifiers.
+# Runs the built program, $PROGRAM, in an empty folder: examples/ward.txt, then large amplifiers.
 set -eu
+. "$(dirname "$0")/helpers.sh"
 
 example="$(dirname "$0")/../examples/ward.txt"
-
-same() { [ "$1" = "$2" ] || { echo "expected '$2', but got '$1'"; exit 1; }; }
 
 # Checks that a weight table has this many recipes, that each adds up to zero, and that only good
 # channels have weight. Decimals are added without their points, so that the sum is exact.

@@ -1,10 +1,9 @@
 #!/bin/sh
 # Runs the built program, $PROGRAM, on real folders that are shared or worked in.
 set -eu
+. "$(dirname "$0")/helpers.sh"
 
 printf 'bank A sockets=4\nstrip S contacts=3\n' > in
-
-same() { [ "$1" = "$2" ] || { echo "expected '$2', but got '$1'"; exit 1; }; }
 
 # Prints each different mode, owner and group among the paths.
 rights() { ls -ldn "$@" | awk '{ print $1, $3, $4 }' | sort -u; }
