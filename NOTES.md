@@ -5,7 +5,8 @@
 1. Each connected contact has exactly one channel, and no two contacts share one.
 2. A cable is never split between socket banks.
 3. If there's a way to plug in all the cables, I get it. If there's none, I'm told so.
-4. A description gets the arrangement that it has always had, since my cables are plugged in that way.
+4. A description gets the arrangement that it has always had, since my cables are plugged in that
+   way.
 5. A fixed cable that's plugged in is exactly where its `plug` line says, whatever else changes. No
    other cable has a pin in a held, aux or dead socket.
 6. Appending what `--freeze` prints changes no byte of the chart or files.
