@@ -43,6 +43,7 @@ pub fn Recipe.weights(self, wired: Wiring) -> List<Int> {
     if listed.is_held(socket) or listed.auxes.has(socket) or listed.dead.has(socket) { weight == 0 }
   }
 
+  // Held and aux sockets get no weight because no pin is ever in one.
   proof wiring.keeps_sockets_clear(wired)
   var weights = List.filled(wired.channels.size, 0)
   add_weight(edit weights, @plus, @minus.size)
